@@ -1,0 +1,33 @@
+// The parts that can be swapped. Each has a `heft`, which is what it would weigh in kilograms if it
+// were a meter long.
+import json { Json }
+
+pub table Skull | label: Str | heft: F64 {
+  hunter        | "Hunter"   | 150.0
+  fisher        | "Fisher"   | 60.0
+  grazer        | "Grazer"   | 110.0
+  crested       | "Crested"  | 130.0
+  domed         | "Domed"    | 220.0
+  horned        | "Horned"   | 280.0
+}
+
+// `height` is the tallest piece, as a share of a rib's length. `spacing` is the distance from one
+// piece to the next, as a share of that height.
+pub table Armor | label: Str  | heft: F64 | height: F64 | spacing: F64 {
+  bare          | "Bare back" | 0.0       | 0.0         | 0.0
+  plates        | "Plates"    | 90.0      | 0.75        | 0.45
+  spikes        | "Spikes"    | 35.0      | 0.75        | 0.33
+  studs         | "Studs"     | 600.0     | 0.25        | 0.9
+}
+
+// `size` is its length, as a share of a rib's.
+pub table TailTip | label: Str   | heft: F64 | size: F64 {
+  plain           | "Plain tip"  | 0.0       | 0.0
+  spiked          | "Spiked tip" | 40.0      | 0.65
+  club            | "Club"       | 350.0     | 0.45
+  mace            | "Giant club" | 350.0     | 0.72
+}
+
+pub Skull is Json
+pub Armor is Json
+pub TailTip is Json
