@@ -1,0 +1,59 @@
+// Fixes the skull, the armor and the tail's tip to the spine. The scales and the drawing both start
+// from these, so what's weighed is what's seen.
+import ./design { Design }
+import ./point { Point, heading }
+import ./spine { Backbone }
+
+// `size` is its length in centimeters, and `backbone` is the index of the bone that holds it.
+pub data Fitting { backbone: Int, base: Point, angle: F64, size: F64 }
+
+// A place on the fitting, in shares of its size.
+pub fn Fitting.offset(self, ahead: F64, above: F64) -> Point {
+  @base + Point(ahead, above).turned(@angle) * @size
+}
+
+// A skull that's near the floor looks up, to keep its chin clear.
+pub fn skull(design: Design, spine: [Backbone]) -> Fitting {
+  base = spine[0].front()
+  size = F64(design.skull_length)
+  chin_up = 30.0 - Point(size, base.y).angle()
+  Fitting { backbone: 0, base, angle: max(-6.0, chin_up), size }
+}
+
+pub fn tail_tip(design: Design, spine: [Backbone]) -> Fitting {
+  last = spine.size - 1
+  size = design.tail_tip.size * F64(design.rib_length)
+  Fitting { backbone: last, base: spine[last].rear(), angle: spine[last].angle, size }
+}
+
+// A row that runs from the shoulders to two thirds of the way down the tail, tallest in its middle.
+pub fn armor(design: Design, spine: [Backbone]) -> List<Fitting> {
+  if design.armor == :bare { return [] }
+
+  tallest = design.armor.height * F64(design.rib_length)
+  span = design.length_of(:back) + design.length_of(:hips) + design.length_of(:tail) * 2.0 / 3.0
+  count = (span / (tallest * design.armor.spacing)).to_int_clamped(2, 40)
+  List.filled_by(count, i => {
+    share = (F64(i) + 0.5) / F64(count)
+    size = tallest * (0.4 + 0.6 * heading(share * 180.0).y)
+    along_spine(spine, design.length_of(:neck) + span * share, size)
+  })
+}
+
+fn along_spine(spine: [Backbone], distance: F64, size: F64) -> Fitting {
+  var left = distance
+  for backbone, bone in spine {
+    if left <= bone.length {
+      return Fitting {
+        backbone,
+        base: bone.offset(bone.length / 2.0 - left, 0.0),
+        angle: bone.angle,
+        size,
+      }
+    }
+
+    left -= bone.length
+  }
+
+  panic("the armor runs past the end of the tail")
+}

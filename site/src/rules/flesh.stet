@@ -1,0 +1,85 @@
+// Estimates the flesh as paleontologists do, by putting an oval slice of it around each backbone.
+import ./balance { Lump, Part }
+import ./design { Design, Region }
+import ./fittings { Fitting }
+import ./point { Point, heading, mix, to_mm }
+import ./spine { Backbone, Pose, hip_socket, shoulder_socket }
+
+// An oval fills this much of the box around it.
+const quarter_pi = 0.7853981633974483
+
+// Grams in a cubic centimeter. A neck and a chest are lighter than water, since they hold air sacs.
+table density(region: Region) -> F64 {
+  :neck          => 0.65
+  :back          => 0.8
+  :hips or :tail => 1.0
+}
+
+table part_of(region: Region) -> Part {
+  :neck          => :neck
+  :back or :hips => :trunk
+  :tail          => :tail
+}
+
+// How deep the body is at this backbone, from its top to its underside.
+pub fn depth_at(design: Design, bone: Backbone) -> F64 {
+  chest = 1.25 * design.chest_depth()
+  match bone.region {
+    :neck => mix(0.4 * F64(design.skull_length), 0.68 * chest, bone.along.pow(2.0))
+    :back => chest * (0.7 + 0.3 * heading(bone.along * 150.0).y)
+    :hips => chest * mix(0.85, 0.68, bone.along)
+    :tail => chest * mix(0.04, 0.68, (1.0 - bone.along).pow(1.4))
+  }
+}
+
+// The body's width as a share of its depth. Ribs that spread sideways make it wider.
+fn broadness(design: Design, region: Region) -> F64 {
+  spread = 0.9 * F64(design.rib_length) / design.chest_depth()
+  if part_of(region) == :trunk { 0.68 * spread } else { 0.6 }
+}
+
+// How thick the flesh is at the top of a leg of this length.
+pub fn haunch(design: Design, leg_length: Int) -> F64 {
+  min(0.14 * F64(leg_length) + 0.4 * design.chest_depth(), 0.36 * F64(leg_length))
+}
+
+pub fn weigh(design: Design, pose: Pose, spine: [Backbone]) -> List<Lump> {
+  var lumps = List.filled_by(spine.size, i => slice(design, spine[i], i))
+
+  skull = fittings.skull(design, spine)
+  lumps.push(fitted(:skull, skull, design.skull.heft, skull.offset(0.4, 0.0)))
+  tip = fittings.tail_tip(design, spine)
+  lumps.push(fitted(:tail_tip, tip, design.tail_tip.heft, tip.offset(-0.3, 0.0)))
+  for piece in fittings.armor(design, spine) {
+    lumps.push(fitted(:armor, piece, design.armor.heft, piece.offset(0.0, 0.5)))
+  }
+
+  shoulder = shoulder_socket(design, pose, spine)
+  lumps.push(legs(design, design.front_leg_length, shoulder, design.neck_bones))
+  first_hip_bone = design.neck_bones + design.back_bones
+  lumps.push(legs(design, design.hind_leg_length, hip_socket(pose), first_hip_bone))
+  lumps
+}
+
+// The backbone runs a quarter of the way down its slice.
+fn slice(design: Design, bone: Backbone, index: Int) -> Lump {
+  depth = depth_at(design, bone)
+  volume = quarter_pi * depth * depth * broadness(design, bone.region) * bone.length
+  lump(part_of(bone.region), index, volume * density(bone.region), bone.offset(0.0, -depth / 4.0))
+}
+
+fn fitted(part: Part, fitting: Fitting, heft: F64, center: Point) -> Lump {
+  lump(part, fitting.backbone, 1000.0 * heft * (fitting.size / 100.0).pow(3.0), center)
+}
+
+// Each of the two legs is a cone. Most of a cone is at its thick end, so it's weighed at the
+// socket.
+fn legs(design: Design, length: Int, socket: Point, backbone: Int) -> Lump {
+  cone = quarter_pi * haunch(design, length).pow(2.0) * F64(length) / 3.0
+  lump(:limbs, backbone, 2.0 * cone, socket)
+}
+
+fn lump(part: Part, backbone: Int, grams: F64, center: Point) -> Lump {
+  whole = grams.round().to_int() else panic("a weight isn't a number")
+  Lump { part, backbone, grams: whole, x: to_mm(center.x), y: to_mm(center.y) }
+}
