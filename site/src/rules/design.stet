@@ -16,8 +16,8 @@ pub data Design {
   back_bone_length: Int where 10 <= it <= 32 = 18,
   hip_bones: Int where 3 <= it <= 6 = 5,
   rib_length: Int where 40 <= it <= 240 = 150,
-  tail_bones: Int where 6 <= it <= 60 = 32,
-  tail_bone_length: Int where 6 <= it <= 30 = 16,
+  tail_bones: Int where 6 <= it <= 60 = 34,
+  tail_bone_length: Int where 6 <= it <= 30 = 18,
   hind_leg_length: Int where 80 <= it <= 400 = 300,
   front_leg_length: Int where 50 <= it <= 400 = 110,
 }

@@ -28,7 +28,7 @@ pub fn depth_at(design: Design, bone: Backbone) -> F64 {
     :neck => mix(0.4 * F64(design.skull_length), 0.68 * chest, bone.along.pow(2.0))
     :back => chest * (0.7 + 0.3 * heading(bone.along * 150.0).y)
     :hips => chest * mix(0.85, 0.68, bone.along)
-    :tail => chest * mix(0.04, 0.68, (1.0 - bone.along).pow(1.4))
+    :tail => chest * mix(0.04, 0.7, (1.0 - bone.along).pow(1.1))
   }
 }
 

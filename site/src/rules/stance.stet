@@ -1,0 +1,188 @@
+// Chooses two legs or four, and sizes the legs to suit.
+import ./balance { Lump, balance_of, can_carry, front_share, thickness_for, weight_of }
+import ./design { Design }
+import ./flesh
+import ./point { to_mm }
+import ./spine { Pose, lay_out, shoulder_socket }
+
+// The stretch of floor that a pair of feet stands on, in millimeters ahead of the hips.
+pub data Footing { middle: Int, half_length: Size }
+
+pub fn Footing.heel(self) -> Int { @middle - @half_length }
+
+pub fn Footing.toe(self) -> Int { @middle + @half_length }
+
+// `miss` is how far out of the hind feet's reach the balance point stayed, in the best two-legged
+// pose. It's negative if it stayed behind them. `prop` is where the museum has to add a steel post,
+// if even four feet can't stop the beast from tipping.
+pub data AllFours { front_feet: Footing, miss: Int, prop: Int? }
+
+pub type Stance = two_legs | four_legs(AllFours)
+
+// What a pair of legs carries, in grams, and how thick its bones are, in millimeters.
+pub type Legs { pub readonly load: Size, pub readonly thickness: Size }
+  claim can_carry(@thickness, @load)
+
+// A beast as it stands in the hall. Only this file can make one.
+pub type Mount {
+  pub readonly design: Design,
+  pub readonly pose: Pose,
+  pub readonly stance: Stance,
+  pub readonly grams: Int,
+  pub readonly balance: Int,
+  pub readonly hind_feet: Footing,
+  pub readonly hind_legs: Legs,
+  pub readonly front_legs: Legs,
+}
+  claim @grams == weight_of(lumps_of(@design, @pose))
+  claim @balance == balance_in(@design, @pose)
+  // It stands on two legs only with its balance point over its hind feet.
+  claim if @stance is :two_legs { @hind_feet.heel() <= @balance <= @hind_feet.toe() }
+  // Nor does it topple from four: there's a foot or a post on each side of the balance point.
+  claim if @stance is :four_legs(fours) {
+    (@hind_feet.heel() <= @balance or (fours.prop is some(behind) and behind <= @balance))
+      and (@balance <= fours.front_feet.toe() or (fours.prop is some(ahead) and @balance <= ahead))
+  }
+  claim -reach_behind(@design) <= @hind_feet.middle <= reach_ahead(@design)
+  // The legs carry every gram, and arms that are in the air carry none.
+  claim @hind_legs.load + @front_legs.load == @grams
+  claim if @stance is :two_legs { @front_legs.load == 0 }
+
+// A beast can lean this many steps either way to find its balance.
+const most_lean = 12
+
+pub fn mount(design: Design) -> Mount {
+  claim result.design == design
+  claim (result.stance is :two_legs)
+    == (any lean in -most_lean..=most_lean { miss(design, leaning(design, lean)) == 0 })
+
+  pose = best_two_legged_pose(design)
+  gap = miss(design, pose)
+  if gap == 0 { on_two_legs(design, pose) } else { on_four_legs(design, gap) }
+}
+
+pub fn lumps_of(design: Design, pose: Pose) -> List<Lump> {
+  flesh.weigh(design, pose, lay_out(design, pose))
+}
+
+fn balance_in(design: Design, pose: Pose) -> Int { balance_of(lumps_of(design, pose)) }
+
+// The hind feet can step this many millimeters from under the hips.
+pub fn reach_ahead(design: Design) -> Int { design.hind_leg_length * 5 / 2 }
+
+pub fn reach_behind(design: Design) -> Int { design.hind_leg_length * 3 / 2 }
+
+// The hind feet go as near to the balance point as they can.
+fn hind_feet_for(design: Design, balance: Int) -> Footing {
+  middle = balance.clamp(-reach_behind(design), reach_ahead(design))
+  Footing { middle, half_length: design.hind_leg_length }
+}
+
+fn miss(design: Design, pose: Pose) -> Int {
+  balance = balance_in(design, pose)
+  balance - hind_feet_for(design, balance).middle
+}
+
+// A positive lean rears up and draws the neck in, which moves the weight back. A negative one
+// stretches the neck out and curls the tail up, which moves it forward.
+fn leaning(design: Design, lean: Int) -> Pose {
+  effort = F64(lean) / F64(most_lean)
+  Pose {
+    hip_height: 0.88 * F64(design.hind_leg_length),
+    tilt: 4.0 + 24.0 * max(effort, 0.0),
+    neck_lift: 0.6 * effort,
+    tail_lift: max(-effort, 0.0),
+  }
+}
+
+// The gentlest lean that balances, or else the one that comes closest.
+pub fn best_two_legged_pose(design: Design) -> Pose {
+  claim any lean in -most_lean..=most_lean { identical(result, leaning(design, lean)) }
+  claim every lean in -most_lean..=most_lean {
+    miss(design, result).abs() <= miss(design, leaning(design, lean)).abs()
+  }
+
+  var best = 0, least = miss(design, leaning(design, 0)).abs()
+  for lean in -most_lean..=most_lean {
+    invariant -most_lean <= best <= most_lean and least == miss(design, leaning(design, best)).abs()
+    invariant every tried in -most_lean..lean {
+      least <= miss(design, leaning(design, tried)).abs()
+    }
+
+    gap = miss(design, leaning(design, lean)).abs()
+    if gap < least or (gap == least and lean.abs() < best.abs()) {
+      best = lean
+      least = gap
+    }
+  }
+
+  leaning(design, best)
+}
+
+// The back tilts until both pairs of legs are nearly straight. If it can't tilt far enough, the
+// longer pair bends.
+pub fn four_legged_pose(design: Design) -> Pose {
+  hind = 0.95 * F64(design.hind_leg_length)
+  front = 0.95 * F64(design.front_leg_length)
+  shoulder = shoulder_socket(design, Pose {}, lay_out(design, Pose {}))
+  rise = ((front - hind) / shoulder.length()).clamp(-1.0, 1.0)
+  tilt = (rise.asin().to_degrees() - shoulder.angle()).clamp(-20.0, 35.0)
+  Pose { hip_height: min(hind, front - shoulder.turned(tilt).y), tilt }
+}
+
+fn on_two_legs(design: Design, pose: Pose) -> Mount {
+  proved require miss(design, pose) == 0
+
+  grams = weight_of(lumps_of(design, pose))
+  balance = balance_in(design, pose)
+  Mount {
+    design,
+    pose,
+    stance: :two_legs,
+    grams,
+    balance,
+    hind_feet: hind_feet_for(design, balance),
+    hind_legs: legs_for(grams, design.hind_leg_length),
+    front_legs: legs_for(0, design.front_leg_length),
+  }
+}
+
+// A post only steadies the mount, so the legs are still sized for the whole weight.
+fn on_four_legs(design: Design, gap: Int) -> Mount {
+  pose = four_legged_pose(design)
+  lumps = lumps_of(design, pose)
+  grams = weight_of(lumps)
+  balance = balance_of(lumps)
+  hind_feet = hind_feet_for(design, min(balance, 0))
+  front_feet = front_feet_for(design)
+  prop = if balance < hind_feet.heel() {
+    some(min(balance, balance_of(lumps.filter(lump => lump.part is :tail | :tail_tip))))
+  } else if balance > front_feet.toe() {
+    some(max(balance, balance_of(lumps.filter(lump => lump.part is :neck | :skull))))
+  } else {
+    none
+  }
+
+  front_load = front_share(grams, balance, hind_feet.middle, front_feet.middle)
+  Mount {
+    design,
+    pose,
+    stance: :four_legs(AllFours { front_feet, miss: gap, prop }),
+    grams,
+    balance,
+    hind_feet,
+    hind_legs: legs_for(grams - front_load, design.hind_leg_length),
+    front_legs: legs_for(front_load, design.front_leg_length),
+  }
+}
+
+// On all fours, the front feet go under the shoulders, and never behind the hips.
+pub fn front_feet_for(design: Design) -> Footing {
+  pose = four_legged_pose(design)
+  shoulder = shoulder_socket(design, pose, lay_out(design, pose))
+  Footing { middle: max(to_mm(shoulder.x), 0), half_length: design.front_leg_length }
+}
+
+fn legs_for(load: Size, centimeters: Size) -> Legs {
+  Legs { load, thickness: thickness_for(load, 10 * centimeters) }
+}

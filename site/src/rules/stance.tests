@@ -1,0 +1,36 @@
+const long_neck = Design { neck_bones: 14, neck_bone_length: 40 }
+
+test "a long neck brings a beast down on all fours, and a long tail lifts it again" {
+  expect mount(Design {}).stance is :two_legs
+  expect mount(long_neck).stance is :four_legs(fours) and fours.miss > 0 and fours.prop is none
+  expect mount(Design { ..long_neck, tail_bones: 50 }).stance is :two_legs
+}
+
+test "a beast leans no further than it has to" {
+  expect mount(Design { tail_bones: 40 }).pose.tilt == 4.0
+  expect 4.0 < mount(Design { skull: :horned }).pose.tilt < 28.0
+}
+
+test "front legs thicken when they're stood on" {
+  expect mount(Design {}).front_legs.thickness == 34
+  expect mount(long_neck).front_legs.thickness > 100
+}
+
+test "a beast that would tip over its front feet gets a post under its neck" {
+  beast = mount(Design { neck_bones: 20, neck_bone_length: 60, tail_bones: 6 })
+  expect beast.stance is :four_legs(fours) and fours.prop is some(x) and x > beast.balance
+}
+
+test "a beast that would tip backward gets a post under its tail" {
+  beast = mount(Design { tail_bones: 60, tail_bone_length: 30, tail_tip: :mace })
+  expect beast.stance is :four_legs(fours)
+    and fours.miss < 0
+    and fours.prop is some(x)
+    and x < beast.balance
+}
+
+test "every design can be mounted" (design: Design) {
+  beast = mount(design)
+  expect beast.grams > 0 and beast.pose.hip_height > 0.0
+  if beast.stance is :four_legs(fours) { expect fours.front_feet.middle > beast.hind_feet.middle }
+}
