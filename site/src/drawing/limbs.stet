@@ -17,30 +17,23 @@ pub Bend is vector
 // `ball` is where the toes begin.
 pub data DrawnLeg { leg: Leg, knee: Point, ankle: Point, ball: Point, toe_angle: F64 }
 
-// The bend that puts the ball of the foot on the floor at x. A hind leg folds like a Z, with its
-// foot parallel to its thigh, and a front leg keeps its wrist straight. So either one is a triangle
-// whose sides are known.
+// The bend that puts the ball of the foot on the floor at x. A hind foot flattens as its leg
+// crouches, and a front leg keeps its wrist straight. What's left is a triangle with known sides.
 pub fn Leg.standing_at(self, x: F64) -> Bend {
-  line = Point(x, @toe_width() * 0.9) - @socket
-  (aim, span) = (line.angle(), line.length() / @length)
+  to_ball = (Point(x, @toe_width() * 0.9) - @socket) / @length
   match @pair {
     :hind => {
-      thigh = aim + corner(1.0 - @pair.lower, span, @pair.lower)
-      Bend {
-        upper: thigh,
-        lower: aim - corner(@pair.lower, span, 1.0 - @pair.lower),
-        foot: thigh,
-        toes: 0.0,
-      }
+      slack = min(to_ball.length(), 1.0).acos().to_degrees()
+      foot = min(to_ball.angle() + slack, -10.0)
+      to_ankle = to_ball - heading(foot) * @pair.foot
+      thigh = to_ankle.angle() + corner(@pair.upper, to_ankle.length(), @pair.lower)
+      shin = to_ankle.angle() - corner(@pair.lower, to_ankle.length(), @pair.upper)
+      Bend { upper: thigh, lower: shin, foot, toes: 0.0 }
     }
     :front => {
-      forearm = aim + corner(1.0 - @pair.upper, span, @pair.upper)
-      Bend {
-        upper: aim - corner(@pair.upper, span, 1.0 - @pair.upper),
-        lower: forearm,
-        foot: forearm,
-        toes: 0.0,
-      }
+      upper = to_ball.angle() - corner(@pair.upper, to_ball.length(), 1.0 - @pair.upper)
+      forearm = to_ball.angle() + corner(1.0 - @pair.upper, to_ball.length(), @pair.upper)
+      Bend { upper, lower: forearm, foot: forearm, toes: 0.0 }
     }
   }
 }

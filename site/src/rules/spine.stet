@@ -99,6 +99,6 @@ fn slope(pose: Pose, region: Region, along: F64) -> F64 {
 
 fn neck_slope(pose: Pose, along: F64) -> F64 {
   steepest = 38.0 + 0.8 * pose.tilt + 30.0 * pose.neck_lift
-  end = if along < 0.5 { 5.0 } else { pose.tilt - 14.0 }
+  end = if along < 0.5 { 5.0 } else { max(pose.tilt - 14.0, -14.0) }
   mix(end, steepest, heading(along * 180.0).y.pow(0.8))
 }

@@ -153,8 +153,8 @@ fn on_four_legs(design: Design, gap: Int) -> Mount {
   lumps = lumps_of(design, pose)
   grams = weight_of(lumps)
   balance = balance_of(lumps)
-  hind_feet = hind_feet_for(design, min(balance, 0))
-  front_feet = front_feet_for(design)
+  hind_feet = hind_feet_for(design, max(min(balance, 0), rearmost_step(design, pose)))
+  front_feet = front_feet_for(design, pose, hind_feet)
   prop = if balance < hind_feet.heel() {
     some(min(balance, balance_of(lumps.filter(lump => lump.part is :tail | :tail_tip))))
   } else if balance > front_feet.toe() {
@@ -176,11 +176,15 @@ fn on_four_legs(design: Design, gap: Int) -> Mount {
   }
 }
 
-// On all fours, the front feet go under the shoulders, and never behind the hips.
-pub fn front_feet_for(design: Design) -> Footing {
-  pose = four_legged_pose(design)
+// A beast that squats has to put its hind feet forward, or its knees would hit the floor.
+fn rearmost_step(design: Design, pose: Pose) -> Int {
+  to_mm(0.4 * F64(design.hind_leg_length) - 0.5 * pose.hip_height)
+}
+
+// On all fours, the front feet go under the shoulders, and never behind the hind feet.
+fn front_feet_for(design: Design, pose: Pose, hind_feet: Footing) -> Footing {
   shoulder = shoulder_socket(design, pose, lay_out(design, pose))
-  Footing { middle: max(to_mm(shoulder.x), 0), half_length: design.front_leg_length }
+  Footing { middle: max(to_mm(shoulder.x), hind_feet.heel()), half_length: design.front_leg_length }
 }
 
 fn legs_for(load: Size, centimeters: Size) -> Legs {

@@ -1,0 +1,110 @@
+// Puts the whole skeleton together. The views only loop over what's in a Figure.
+import ../rules/balance { balance_height_of, balance_of }
+import ../rules/design { Design, Region }
+import ../rules/fittings { Fitting }
+import ../rules/flesh
+import ../rules/point { Point, from_mm }
+import ../rules/spine { Pose, hip_socket, lay_out, shoulder_socket }
+import ../rules/stance { Mount }
+import ./backbones { DrawnBackbone, has_the_right_ribs }
+import ./girdles
+import ./limbs { DrawnLeg, Leg }
+import ./outline { Outline }
+
+pub data LegPair { near: DrawnLeg, far: DrawnLeg }
+
+pub type Figure {
+  pub readonly design: Design,
+  pub readonly backbones: List<DrawnBackbone>,
+  pub readonly skull: Fitting,
+  pub readonly armor: List<Fitting>,
+  pub readonly tail_tip: Fitting,
+  pub readonly pelvis: List<Outline>,
+  pub readonly shoulder_blade: Outline,
+  pub readonly hind: LegPair,
+  pub readonly front: LegPair,
+  pub readonly balance: Point,
+}
+  // The drawing has exactly the backbones that were requested, in all and in each region.
+  claim @backbones.size == @design.backbone_count()
+  claim every region: Region {
+    @backbones.count(drawn => drawn.bone.region == region) == @design.bones_in(region)
+  }
+  // Each pair of ribs starts at its own bone of the back, and each of those bones has a pair.
+  claim every drawn in @backbones { has_the_right_ribs(drawn) }
+
+pub fn Figure.new(mount: Mount) -> Figure {
+  claim result.design == mount.design
+
+  (design, pose) = (mount.design, mount.pose)
+  spine = lay_out(design, pose)
+  lumps = flesh.weigh(design, pose, spine)
+  shoulder = shoulder_socket(design, pose, spine)
+  blade_width = 0.06 * design.chest_depth() + 0.7 * from_mm(mount.front_legs.thickness)
+  Figure {
+    design,
+    backbones: backbones.draw(design, spine, lumps),
+    skull: fittings.skull(design, spine),
+    armor: fittings.armor(design, spine),
+    tail_tip: fittings.tail_tip(design, spine),
+    pelvis: girdles.pelvis(design, pose),
+    shoulder_blade: girdles.shoulder_blade(shoulder, spine[design.neck_bones + 4], blade_width),
+    hind: hind_legs(mount, pose, from_mm(mount.hind_feet.middle)),
+    front: front_legs(mount, shoulder),
+    balance: Point(from_mm(balance_of(lumps)), from_mm(balance_height_of(lumps))),
+  }
+}
+
+pub fn Figure.legs(self) -> List<DrawnLeg> { [@hind.far, @front.far, @hind.near, @front.near] }
+
+// Points that the whole skeleton lies within.
+pub fn Figure.extremes(self) -> List<Point> {
+  var points = @pelvis.flat_map(bone => bone)
+  for drawn in @backbones {
+    points.extend(drawn.outline)
+    if drawn.ribs is some(pair) { points.push(pair.near.tip) }
+  }
+
+  for leg in @legs() { points.extend([leg.knee, leg.ankle, leg.ball]) }
+  for piece in @armor { points.push(piece.offset(-0.1, 1.0)) }
+  points.extend([
+    @skull.offset(1.0, 0.0), @skull.offset(0.9, -0.4), @skull.offset(0.1, -0.3),
+    @skull.offset(0.1, 0.4),
+  ])
+  points.extend([
+    @tail_tip.offset(-0.8, 0.0), @tail_tip.offset(-0.4, -0.35), @tail_tip.offset(-0.4, 0.35),
+  ])
+  points
+}
+
+// One foot is a little ahead of the other, so that both can be seen. Together they cover the
+// mount's footing.
+fn hind_legs(mount: Mount, pose: Pose, middle: F64) -> LegPair {
+  length = F64(mount.design.hind_leg_length)
+  leg = Leg {
+    pair: :hind,
+    socket: hip_socket(pose),
+    length,
+    thickness: from_mm(mount.hind_legs.thickness),
+  }
+
+  LegPair {
+    near: leg.bent(leg.standing_at(middle)),
+    far: leg.bent(leg.standing_at(middle - 0.19 * pose.hip_height)),
+  }
+}
+
+fn front_legs(mount: Mount, socket: Point) -> LegPair {
+  length = F64(mount.design.front_leg_length)
+  leg = Leg { pair: :front, socket, length, thickness: from_mm(mount.front_legs.thickness) }
+  match mount.stance {
+    :two_legs => LegPair { near: leg.bent(leg.tucked(1.0)), far: leg.bent(leg.tucked(0.6)) }
+    :four_legs(fours) => {
+      middle = from_mm(fours.front_feet.middle)
+      LegPair {
+        near: leg.bent(leg.standing_at(middle - 0.12 * length)),
+        far: leg.bent(leg.standing_at(middle + 0.06 * length)),
+      }
+    }
+  }
+}

@@ -1,0 +1,39 @@
+import ../rules/design { Dial }
+import ../rules/stance { mount }
+
+fn is_on_the_floor(leg: DrawnLeg) -> Bool {
+  0.0 < leg.ball.y <= 0.075 * leg.leg.length and leg.toe_angle == 0.0
+}
+
+// Checks the bones as they're drawn, and not the numbers that they were drawn from.
+fn expect_a_sound_figure(design: Design) {
+  beast = mount(design)
+  figure = Figure(beast)
+  expect figure.extremes().all(point => point.y > 0.0)
+  expect is_on_the_floor(figure.hind.near) and is_on_the_floor(figure.hind.far)
+  expect figure.balance.x == from_mm(beast.balance)
+  for arm in [figure.front.near, figure.front.far] {
+    expect is_on_the_floor(arm) == (beast.stance is :four_legs(_))
+  }
+
+  if beast.stance is :two_legs {
+    toe = figure.hind.near.ball.x + 0.17 * F64(design.hind_leg_length)
+    expect figure.hind.far.ball.x < figure.balance.x < toe
+  }
+}
+
+test "the feet that carry a beast are on the floor, and its body is above it" (design: Design) {
+  expect_a_sound_figure(design)
+}
+
+test "that holds with every slider at one end or the other" {
+  set_time_limit(120s)
+  for ends in 0..2.pow(Dial.all.size) {
+    var design = Design { tail_tip: :mace }
+    for i, dial in Dial.all {
+      design.set(dial, if (ends >> i) % 2 == 0 { dial.low } else { dial.high })
+    }
+
+    expect_a_sound_figure(design)
+  }
+}
