@@ -58,7 +58,7 @@ fn carried_by(index: Int, region: Region, lumps: [Lump]) -> Int {
 }
 
 // A beam's strength goes by the cube of its thickness.
-fn thickness(bone: Backbone, grams: Int) -> F64 { max(0.15 * F64(grams).cbrt(), bone.length / 5.0) }
+fn thickness(bone: Backbone, grams: Int) -> F64 { max(0.19 * F64(grams).cbrt(), bone.length / 5.0) }
 
 // A spool, with a blade on top for the muscles. A tail bone has a second blade below.
 fn shape(bone: Backbone, across: F64, depth: F64) -> Outline {

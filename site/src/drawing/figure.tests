@@ -37,3 +37,32 @@ test "that holds with every slider at one end or the other" {
     expect_a_sound_figure(design)
   }
 }
+
+test "a long, heavy tail on short legs doesn't scrape the floor" {
+  low = Design { skull: :horned, hind_leg_length: 80 }
+  expect_a_sound_figure(Design {
+    ..low,
+    skull_length: 30,
+    neck_bones: 4,
+    neck_bone_length: 8,
+    back_bones: 9,
+    back_bone_length: 15,
+    hip_bones: 4,
+    rib_length: 178,
+    tail_bones: 39,
+    tail_bone_length: 28,
+    front_leg_length: 277,
+  })
+
+  expect_a_sound_figure(Design {
+    ..low,
+    armor: :spikes,
+    skull_length: 86,
+    neck_bones: 14,
+    neck_bone_length: 10,
+    back_bones: 10,
+    rib_length: 46,
+    tail_bones: 59,
+    front_leg_length: 50,
+  })
+}

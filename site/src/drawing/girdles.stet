@@ -13,8 +13,8 @@ pub fn pelvis(design: Design, pose: Pose) -> List<Outline> {
     (Point(-0.42, -0.38), 0.12),
   ])
   pubis = ribbon([
-    (Point(0.04, 0.06), 0.22), (Point(0.16, -0.16), 0.08), (Point(0.26, -0.42), 0.06),
-    (Point(0.29, -0.52), 0.3),
+    (Point(0.04, 0.06), 0.22), (Point(0.16, -0.16), 0.08), (Point(0.22, -0.52), 0.06),
+    (Point(0.24, -0.62), 0.3),
   ])
   ilium: Outline = [
     Point(half + 0.06, 0.3), Point(half, 0.02), Point(0.16, 0.06), Point(0.12, -0.1),

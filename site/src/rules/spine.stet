@@ -64,13 +64,13 @@ fn chain(design: Design, pose: Pose, region: Region, rear: Point) -> List<Backbo
 }
 
 // Builds the tail backward from the rump. It levels off as it nears the floor, and leaves room for
-// its club.
+// its club and the blades under its bones.
 fn tail(design: Design, pose: Pose, rump: Point) -> List<Backbone> {
   claim result.size == design.tail_bones
   claim every bone in result { bone.region == :tail }
 
   length = F64(design.tail_bone_length)
-  lowest = 0.3 * design.chest_depth() + 0.3 * design.tail_tip.size * F64(design.rib_length)
+  lowest = 6.0 + 0.45 * design.chest_depth() + 0.3 * design.tail_tip.size * F64(design.rib_length)
   var bones = List<Backbone>(), joint = rump
   for i in 0..design.tail_bones {
     along = (F64(i) + 0.5) / F64(design.tail_bones)

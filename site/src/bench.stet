@@ -1,0 +1,10 @@
+// The beast that's being worked on.
+import ./rules/design { Design, Dial }
+import ./rules/stance
+
+pub var design = Design {}
+pub live mount = stance.mount(@design)
+
+pub fn slide(dial: Dial, value: Int) { @design.set(dial, value) }
+
+pub fn redesign(changed: Design) { @design = changed }

@@ -1,0 +1,134 @@
+// The sliders, and the drawers of spare parts.
+import widgets/tabs
+import ../bench
+import ../drawing/casts { Cast }
+import ../rules/design { Design, Dial }
+import ../rules/parts { Armor, Skull, TailTip }
+import ../rules/point { Point }
+import ./skeleton { Casting }
+
+table Drawer | label: Str {
+  stretch    | "Stretch"
+  body       | "Body"
+  parts      | "Parts"
+}
+
+pub view Controls() {
+  var drawer = Drawer.stretch
+
+  <section class="controls" aria-label="Design your beast">
+    <tabs.Tabs
+      id="drawers"
+      aria-label="What to change"
+      items={Drawer.all}
+      selected={@drawer}
+      on.select={@drawer = value}
+    >
+      view label(item) { {item.label} }
+    </tabs.Tabs>
+    <tabs.Panel id="drawers">
+      match @drawer {
+        :stretch => {
+          <Sliders title="Neck" dials={[Dial.neck_bones, Dial.neck_bone_length]}/>
+          <Sliders title="Tail" dials={[Dial.tail_bones, Dial.tail_bone_length]}/>
+          <Sliders title="Legs" dials={[Dial.hind_leg_length, Dial.front_leg_length]}/>
+        }
+        :body => {
+          <Sliders
+            title="Back and hips"
+            dials={[Dial.back_bones, Dial.hip_bones, Dial.back_bone_length]}
+          />
+          <Sliders title="Belly" dials={[Dial.rib_length]}/>
+          <p class="muted">
+            "Each back bone carries one pair of ribs. Longer ribs hold a bigger belly, and bigger armor too."
+          </p>
+        }
+        :parts => <Parts design={bench.design}/>
+      }
+    </tabs.Panel>
+  </section>
+}
+
+view Sliders(title: Str, dials: [Dial]) {
+  <fieldset>
+    <legend>{title}</legend>
+    for dial in dials { <Slider dial={dial}/> }
+  </fieldset>
+}
+
+view Slider(dial: Dial) {
+  live amount = bench.design.get(dial)
+  live reading = if dial.is_length { "{@amount} cm" } else { "{@amount}" }
+
+  <label class="slider">
+    <span>{dial.label}</span>
+    <b aria-hidden="true">{@reading}</b>
+    <input
+      type="range"
+      aria-label={dial.label}
+      aria-valuetext={@reading}
+      min={dial.low}
+      max={dial.high}
+      value={@amount}
+      on.input={bench.slide(dial, value)}
+    />
+  </label>
+}
+
+view Parts(design: Design) {
+  <fieldset>
+    <legend>"Skull"</legend>
+    <div class="choices skulls">
+      for skull in Skull.all {
+        <Choice
+          label={skull.label}
+          cast={casts.skull(skull)}
+          center={Point(33.0, -9.0)}
+          aria-pressed={skull == design.skull}
+          on.click={bench.redesign(Design { ..bench.design, skull })}
+        />
+      }
+    </div>
+    <Slider dial={:skull_length}/>
+  </fieldset>
+  <fieldset>
+    <legend>"Armor"</legend>
+    <div class="choices">
+      for armor in Armor.all {
+        <Choice
+          label={armor.label}
+          cast={casts.armor(armor)}
+          center={Point(0.0, -66.0)}
+          aria-pressed={armor == design.armor}
+          on.click={bench.redesign(Design { ..bench.design, armor })}
+        />
+      }
+    </div>
+  </fieldset>
+  <fieldset>
+    <legend>"End of the tail"</legend>
+    <div class="choices">
+      for tail_tip in TailTip.all {
+        <Choice
+          label={tail_tip.label}
+          cast={casts.tail_tip(tail_tip)}
+          center={Point(-22.0, -18.0)}
+          aria-pressed={tail_tip == design.tail_tip}
+          on.click={bench.redesign(Design { ..bench.design, tail_tip })}
+        />
+      }
+    </div>
+  </fieldset>
+}
+
+view Choice(label: Str, cast: Cast, center: Point, ...button) {
+  <button type="button" class="choice" ...>
+    <svg class="bones" viewBox="{center.x - 76.0} {center.y - 54.0} 152 108" aria-hidden="true">
+      <Casting cast={cast}/>
+      if cast.bone.is_empty() {
+        <circle class="nothing" cx={center.x} cy={center.y} r="26"/>
+      }
+    </svg>
+    {label}
+  </button>
+}

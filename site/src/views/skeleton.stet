@@ -1,0 +1,62 @@
+// Paints a Figure, from its far side to its near side, in centimeters.
+import ../drawing/backbones { DrawnBackbone }
+import ../drawing/casts { Cast }
+import ../drawing/figure { Figure }
+import ../drawing/limbs { DrawnLeg }
+import ../drawing/outline { coordinates, path }
+import ../rules/fittings { Fitting }
+
+pub view Skeleton(figure: Figure) {
+  <g class="bones">
+    <g class="far"><Leg drawn={figure.hind.far}/><Leg drawn={figure.front.far}/></g>
+    <g class="armor">
+      for i, piece in figure.armor key i {
+        <Fitted fitting={piece} cast={casts.armor(figure.design.armor)}/>
+      }
+    </g>
+    <g class="tail-tip">
+      <Fitted fitting={figure.tail_tip} cast={casts.tail_tip(figure.design.tail_tip)}/>
+    </g>
+    for i, bone in figure.pelvis key i { <path class="pelvis" d={path(bone)}/> }
+    <g class="skull"><Fitted fitting={figure.skull} cast={casts.skull(figure.design.skull)}/></g>
+    // The backbones go over the skull and the pelvis, so that every one can be counted.
+    for i, drawn in figure.backbones key i { <Backbone drawn={drawn}/> }
+    <path d={path(figure.shoulder_blade)}/>
+    <g class="near"><Leg drawn={figure.hind.near}/><Leg drawn={figure.front.near}/></g>
+  </g>
+}
+
+view Backbone(drawn: DrawnBackbone) {
+  <g class="backbone in-{drawn.bone.region.name}">
+    if drawn.ribs is some(pair) {
+      <path class="rib far" d={path(pair.far.outline())}/>
+      <path class="rib" d={path(pair.near.outline())}/>
+    }
+    <path class="vertebra" d={path(drawn.outline)}/>
+  </g>
+}
+
+view Leg(drawn: DrawnLeg) {
+  <g class="leg-{drawn.leg.pair.name}">
+    for i, bone in drawn.bones() key i { <path d={path(bone)}/> }
+  </g>
+}
+
+view Fitted(fitting: Fitting, cast: Cast) {
+  <g transform="translate({coordinates(fitting.base)}) rotate({-fitting.angle}) scale({fitting.size / 100.0})">
+    <Casting cast={cast}/>
+  </g>
+}
+
+pub view Casting(cast: Cast) {
+  <path class="far" d={cast.behind}/>
+  <g transform="rotate({cast.gape} 5 10)">
+    <path class="teeth" d={cast.jaw_teeth}/>
+    <path d={cast.jaw}/>
+  </g>
+  <path class="teeth" d={cast.teeth}/>
+  <path class="cast" d={cast.bone}/>
+  <path class="holes" d={cast.holes}/>
+  <path d={cast.horns}/>
+  <path class="grooves" d={cast.grooves}/>
+}

@@ -1,0 +1,29 @@
+html, body { background: light-dark(#f5eedf, #171513); }
+
+.museum { display: grid; grid-template-columns: minmax(0, 1fr); gap: 1rem; max-width: 96rem; margin: auto; padding: 1rem 1.5rem 3rem; }
+.museum > header { display: flex; flex-wrap: wrap; align-items: center; justify-content: space-between; gap: 0.5rem 1rem; }
+.museum > header hgroup { display: flex; flex-flow: row wrap; align-items: baseline; gap: 0 1rem; }
+h1 { font-size: 1.75rem; }
+
+.workshop {
+  display: grid;
+  grid-template: "stage controls" auto "tools controls" auto "plaque controls" 1fr / minmax(0, 1fr) 21rem;
+  column-gap: 1.25rem;
+  align-items: start;
+}
+
+.stage { grid-area: stage; overflow: hidden; border-radius: 12px 12px 0 0; background: var(--floor); }
+.controls { grid-area: controls; }
+
+/* On a phone, the picture stays in sight while the sliders scroll under it. */
+@media (width < 50rem) {
+  .museum { padding-inline: 0.75rem; }
+  .workshop { display: flex; flex-direction: column; align-items: stretch; }
+  .stage { margin-inline: -0.75rem; border-radius: 0; }
+  .controls { margin-block: 0.75rem; }
+}
+
+@media screen and (width < 50rem) and (orientation: portrait) {
+  .stage { position: sticky; top: 0; z-index: 2; }
+  html { scroll-padding-top: 58vw; }
+}

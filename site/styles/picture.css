@@ -1,0 +1,37 @@
+/* The hall is dimly lit in light mode and dark mode alike. */
+:root {
+  --lit-wall: #23585b;
+  --dim-wall: #0e272d;
+  --floor: #1c1715;
+  --wood: #6b4a30;
+  --bone: #f1e3c2;
+  --far-bone: #ad9a76;
+  --bone-edge: #43301c;
+  --brass: #f0c56a;
+  --chalk: #f6efdf;
+}
+
+.exhibit { display: block; width: 100%; }
+.lit-wall { stop-color: var(--lit-wall); }
+.dim-wall { stop-color: var(--dim-wall); }
+.arch { fill: #00000012; stroke: #ffffff0a; stroke-width: 8; }
+.floor { fill: var(--floor); }
+.floor-edge { fill: var(--wood); }
+
+.bones { fill: var(--bone); stroke: var(--bone-edge); stroke-width: 0.9; stroke-linejoin: round; }
+.bones path { vector-effect: non-scaling-stroke; }
+.bones .far { fill: var(--far-bone); }
+.bones .pelvis { fill: #dcc9a0; }
+.bones .teeth { fill: #fffdf5; stroke-width: 0.5; }
+.bones .holes { fill: #2b2a24; }
+.bones .grooves { fill: none; stroke-linecap: round; opacity: 0.5; }
+.armor, .tail-tip { fill: #e3bd86; }
+.armor > :nth-child(even) { fill: #cda068; }
+
+.visitor { stroke-linecap: round; stroke-linejoin: round; }
+.visitor .trousers { stroke: #6f9bd1; stroke-width: 9; }
+.visitor .sleeve { fill: none; stroke: #f4b62f; stroke-width: 8; }
+.visitor .coat { fill: #f4b62f; }
+.visitor .shoes, .visitor .backpack { fill: #e0593f; }
+.visitor .skin { fill: #c98d62; }
+.visitor .hair { fill: #5a3118; }
