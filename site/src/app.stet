@@ -1,6 +1,7 @@
 import ./bench
 import ./views/controls { Controls }
 import ./views/exhibit { Exhibit }
+import ./views/plaque { Plaque }
 
 view Page() {
   <main class="museum">
@@ -13,6 +14,7 @@ view Page() {
     <div class="workshop">
       <div class="stage"><Exhibit mount={bench.mount}/></div>
       <Controls/>
+      <Plaque mount={bench.mount}/>
     </div>
   </main>
 }

@@ -1,4 +1,4 @@
-html, body { background: light-dark(#f5eedf, #171513); }
+html, body { background: var(--paper); }
 
 .museum { display: grid; grid-template-columns: minmax(0, 1fr); gap: 1rem; max-width: 96rem; margin: auto; padding: 1rem 1.5rem 3rem; }
 .museum > header { display: flex; flex-wrap: wrap; align-items: center; justify-content: space-between; gap: 0.5rem 1rem; }

@@ -1,0 +1,89 @@
+// What the museum writes about a beast.
+import ./parts { Skull }
+import ./stance { Mount }
+
+const visitor_grams = 35_000
+
+pub fn kilograms(grams: Int) -> Text {
+  if grams < 9950 {
+    "{(F64(grams) / 1000.0).to_fixed(1)} kg"
+  } else {
+    "{((grams + 500) / 1000).with_commas()} kg"
+  }
+}
+
+pub fn meters(centimeters: F64) -> Text { "{(centimeters / 100.0).to_fixed(1)} m" }
+
+pub fn thickness(millimeters: Size) -> Text { "{millimeters / 10}.{millimeters % 10} cm thick" }
+
+pub fn in_children(grams: Int) -> Text {
+  ((grams + visitor_grams / 2) / visitor_grams).with_noun("child", "children")
+}
+
+pub data Species { name: Text, meaning: Text }
+
+// The name is made of Greek and Latin words, as a real dinosaur's is.
+pub fn species(mount: Mount) -> Species {
+  (first, second, last) = (prefix(mount), root(mount.design.skull), epithet(mount))
+  Species { name: "{first.0}{second.0} {last.0}", meaning: "{first.1} {second.1} {last.1}" }
+}
+
+fn prefix(mount: Mount) -> (Str, Str) {
+  match mount.design.armor {
+    :plates => ("Placo", "plated")
+    :spikes => ("Acantho", "thorny")
+    :studs => ("Nodo", "knobby")
+    :bare if mount.design.length_of(:neck) >= 400.0 => ("Dolicho", "long")
+    :bare if mount.grams >= 4_000_000 => ("Mega", "great")
+    :bare if mount.grams < 500_000 => ("Micro", "little")
+    :bare => ("Xeno", "strange")
+  }
+}
+
+table root(skull: Skull) -> (Str, Str) {
+  :hunter  => ("venator", "hunter")
+  :fisher  => ("suchus", "crocodile")
+  :grazer  => ("saurus", "lizard")
+  :crested => ("lophus", "crest")
+  :domed   => ("tholus", "dome")
+  :horned  => ("ceratops", "horn-face")
+}
+
+fn epithet(mount: Mount) -> (Str, Str) {
+  match mount.design.tail_tip {
+    :spiked => ("spinicauda", "with a spiky tail")
+    :club => ("claviger", "that carries a club")
+    :mace => ("destructor", "that smashes things")
+    :plain if mount.stance is :two_legs => ("bipes", "on two feet")
+    :plain => ("quadrupes", "on four feet")
+  }
+}
+
+pub fn verdict(mount: Mount) -> Str {
+  if mount.stance is :two_legs { "Stands on two legs" } else { "Stands on four legs" }
+}
+
+// Says why it stands as it does, and what would change that.
+pub fn reason(mount: Mount) -> Text {
+  :four_legs(fours) = mount.stance else return reason_for_two_legs(mount)
+  gap = "{fours.miss.abs().ceil_div(10)} cm"
+  why = if fours.miss > 0 {
+    "Even rearing up, its balance point is {gap} too far forward for two legs. Try a longer tail or a shorter neck."
+  } else {
+    "Its balance point is {gap} too far back for two legs. Try a shorter tail or a heavier skull."
+  }
+
+  post = fours.prop else return why
+  side = if post < mount.hind_feet.heel() { "backward" } else { "forward" }
+  "{why} It would still tip {side}, so a red post props it up."
+}
+
+fn reason_for_two_legs(mount: Mount) -> Text {
+  if mount.pose.tail_lift > 0.0 {
+    "It's a little tail-heavy, so it curls its tail up to bring its balance point over its hind feet."
+  } else if mount.pose.neck_lift > 0.0 {
+    "It's a little front-heavy, so it rears up to bring its balance point over its hind feet."
+  } else {
+    "Its balance point is right over its hind feet. How far can you stretch its neck before it tips?"
+  }
+}

@@ -1,0 +1,23 @@
+import ./design { Design }
+import ./stance { mount }
+
+test "figures are rounded to the nearest" {
+  expect [420, 9949, 9950, 1_234_500].map(kilograms) == ["0.4 kg", "9.9 kg", "10 kg", "1,235 kg"]
+  expect meters(1249.0) == "12.5 m" and thickness(203) == "20.3 cm thick"
+  expect in_children(52_000) == "1 child" and in_children(53_000) == "2 children"
+}
+
+test "a name describes its beast" {
+  expect species(mount(Design { skull: :horned, armor: :plates, tail_tip: :club }))
+    == Species { name: "Placoceratops claviger", meaning: "plated horn-face that carries a club" }
+  expect species(mount(Design { neck_bones: 20, neck_bone_length: 50 })).name
+    == "Dolichovenator quadrupes"
+}
+
+test "the reason names the end that's too heavy" {
+  nose_heavy = reason(mount(Design { neck_bones: 20, neck_bone_length: 60, tail_bones: 6 }))
+  expect nose_heavy.contains("too far forward") and nose_heavy.contains("tip forward")
+  tail_heavy = reason(mount(Design { tail_bones: 60, tail_bone_length: 30, tail_tip: :mace }))
+  expect tail_heavy.contains("too far back") and tail_heavy.contains("tip backward")
+  expect reason(mount(Design { skull: :horned })).contains("so it rears up")
+}

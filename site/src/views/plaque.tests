@@ -1,0 +1,28 @@
+import test_tabs { css, open_tab }
+import ../helpers { stretch_the_neck }
+
+with test_tabs
+
+// The two weights were added up separately from the page, slice by slice.
+test "the plaque follows the beast from two legs to four" {
+  tab = open_tab("/")
+  expect tab.texts(css(".plaque h2, .plaque h3")) == ["Megavenator bipes", "Stands on two legs"]
+  expect tab.texts(css(".plaque dd")) == ["11.8 m", "4.2 m", "60", "6,699 kg"]
+  expect tab.is_visible("That's about as heavy as 191 children.")
+  expect tab.texts(css(".load")) == ["Hind legs carry 6,699 kg", "Front legs carry nothing"]
+
+  // The balance point is now 1,328 mm of the 2,037 from the hind feet to the front feet.
+  stretch_the_neck(tab)
+  expect tab.texts(css(".plaque h2, .plaque h3"))
+    == ["Dolichovenator quadrupes", "Stands on four legs"]
+  expect tab.texts(css(".plaque dd")) == ["15.7 m", "3.9 m", "65", "7,495 kg"]
+  expect tab.texts(css(".load")) == ["Hind legs carry 2,609 kg", "Front legs carry 4,886 kg"]
+}
+
+test "the plaque's advice works" {
+  tab = open_tab("/")
+  stretch_the_neck(tab)
+  expect tab.has_text(css(".reason"), "26 cm too far forward for two legs. Try a longer tail")
+  tab.type("Tail bones", "45")
+  expect tab.is_visible("Stands on two legs")
+}
