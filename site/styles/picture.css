@@ -8,6 +8,7 @@
   --far-bone: #ad9a76;
   --bone-edge: #43301c;
   --brass: #f0c56a;
+  --balance: #4fe3c1;
   --chalk: #f6efdf;
 }
 
@@ -35,3 +36,22 @@
 .visitor .shoes, .visitor .backpack { fill: #e0593f; }
 .visitor .skin { fill: #c98d62; }
 .visitor .hair { fill: #5a3118; }
+
+.caption text { text-anchor: middle; }
+.caption .title { fill: var(--brass); font: 700 21px var(--font-heading); }
+.caption .detail, .ruler text { fill: var(--chalk); font-size: 17px; }
+.caption line { stroke: var(--brass); opacity: 0.6; }
+.caption circle { fill: var(--brass); stroke: var(--bone-edge); }
+
+.balance { fill: var(--balance); }
+.balance circle { fill: #10262b; stroke: var(--balance); stroke-width: 3; }
+.plumb-line { stroke: var(--balance); stroke-width: 2.5; stroke-dasharray: 7 5; }
+.footprint { fill: var(--balance); }
+.post { fill: none; stroke: #e5533d; stroke-width: 6; stroke-linecap: round; }
+.stripes { stroke: #ffffff22; stroke-width: 14; }
+.ruler path { fill: none; stroke: var(--chalk); stroke-width: 2; }
+
+@media screen and (width < 36rem) {
+  .caption .title { font-size: 26px; }
+  .caption .detail, .ruler text { font-size: 22px; }
+}

@@ -77,6 +77,14 @@ pub fn Figure.extremes(self) -> List<Point> {
   points
 }
 
+// Where a post that stands at x meets the spine, or else the skull or the club at its end.
+pub fn Figure.point_above(self, x: F64) -> Point {
+  holds = @backbones.map(drawn => drawn.bone.center)
+    + [@skull.offset(0.4, 0.0), @tail_tip.offset(-0.3, 0.0)]
+  nearest = holds.min_by(point => (point.x - x).abs()) else panic("a figure has no bones")
+  Point(x, nearest.y)
+}
+
 // One foot is a little ahead of the other, so that both can be seen. Together they cover the
 // mount's footing.
 fn hind_legs(mount: Mount, pose: Pose, middle: F64) -> LegPair {

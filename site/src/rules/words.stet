@@ -63,6 +63,20 @@ pub fn verdict(mount: Mount) -> Str {
   if mount.stance is :two_legs { "Stands on two legs" } else { "Stands on four legs" }
 }
 
+pub fn balance_place(mount: Mount) -> Str {
+  if mount.balance < mount.hind_feet.heel() { return "behind the feet" }
+  if mount.balance > mount.hind_feet.toe() and mount.stance is :four_legs(fours) {
+    if mount.balance < fours.front_feet.heel() { return "between the feet" }
+    return if mount.balance > fours.front_feet.toe() {
+      "past the feet"
+    } else {
+      "over the front feet"
+    }
+  }
+
+  "over the hind feet"
+}
+
 // Says why it stands as it does, and what would change that.
 pub fn reason(mount: Mount) -> Text {
   :four_legs(fours) = mount.stance else return reason_for_two_legs(mount)

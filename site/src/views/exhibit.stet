@@ -1,7 +1,11 @@
 // The picture of the mounted skeleton.
 import ../drawing/camera { Camera, Extent, floor, height, width }
 import ../drawing/figure { Figure }
+import ../drawing/labels
+import ../rules/point { from_mm }
 import ../rules/stance { Mount }
+import ../rules/words
+import ./markers { BalancePoint, Caption, Footprint, Post, Ruler }
 import ./scenery { Floor, Room, Visitor }
 import ./skeleton { Skeleton }
 
@@ -9,13 +13,30 @@ pub view Exhibit(mount: Mount) {
   live figure = Figure(mount)
   live extent = Extent(@figure)
   live camera = Camera(@extent)
+  live captions = labels.arrange(mount, @figure, @camera)
+  live spoken = @captions.map(label => "{label.title}: {label.detail}.").join(" ")
 
-  <svg class="exhibit" viewBox="0 0 {width} {height}" role="img" aria-label="The mounted skeleton">
+  <svg
+    class="exhibit"
+    viewBox="0 0 {width} {height}"
+    role="img"
+    aria-label="The mounted skeleton. {words.verdict(mount)}. {@spoken}"
+  >
     <Room/>
+    if mount.stance is :four_legs(fours) and fours.prop is some(x) {
+      <Post top={@camera.project(@figure.point_above(from_mm(x)))}/>
+    }
     <g transform="translate({@camera.hips} {floor}) scale({@camera.scale})">
       <Skeleton figure={@figure}/>
       <Visitor x={@extent.visitor_x()}/>
     </g>
     <Floor/>
+    <Ruler camera={@camera}/>
+    <Footprint footing={mount.hind_feet} camera={@camera}/>
+    if mount.stance is :four_legs(fours) {
+      <Footprint footing={fours.front_feet} camera={@camera}/>
+    }
+    for label in @captions { <Caption label={label}/> }
+    <BalancePoint place={@camera.project(@figure.balance)}/>
   </svg>
 }

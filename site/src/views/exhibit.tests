@@ -1,0 +1,62 @@
+import test_tabs { BrowserTab, css, open_tab, wait }
+import ../helpers { stretch_the_neck }
+
+with test_tabs
+
+fn detail(tab: BrowserTab, title: Str) -> Text {
+  at = tab.texts(css(".caption .title")).find_where(it => it == title) else return "no label"
+  tab.texts(css(".caption .detail"))[at]
+}
+
+test "the labels count the bones" {
+  tab = open_tab("/")
+  tab.type("Tail bones", "41")
+  expect ["Neck", "Back", "Hips", "Tail", "Ribs"].map(title => detail(tab, title))
+    == ["9 bones", "12 bones", "5 bones", "41 bones", "12 pairs"]
+}
+
+// The skull is 280 kg × 1.5³, and the club is 350 kg × (0.45 × 1.5)³.
+test "the labels weigh the parts" {
+  tab = open_tab("/")
+  expect detail(tab, "Club") == "no label"
+  for step in ["Parts", "Horned", "Club"] { tab.click(step) }
+  expect detail(tab, "Skull") == "945 kg" and detail(tab, "Club") == "108 kg"
+}
+
+// Each thickness in millimeters is the square root of the pair's load in grams over 180.
+test "the bones that take the weight get thicker" {
+  tab = open_tab("/")
+  expect detail(tab, "Thigh bone") == "19.3 cm thick" and detail(tab, "Arm bone") == "3.4 cm thick"
+  stretch_the_neck(tab)
+  expect detail(tab, "Thigh bone") == "12.1 cm thick" and detail(tab, "Arm bone") == "16.5 cm thick"
+}
+
+test "on two legs, the plumb line falls on the hind feet as they're drawn" {
+  tab = open_tab("/")
+  mark = tab.bounding_box(css(".balance circle"))
+  feet = tab.bounding_box(css(".footprint"))
+  plumb = mark.x + mark.width / 2.0
+  expect feet.x < plumb < feet.x + feet.width
+  toes =
+    tab.bounding_boxes(css(".exhibit .leg-hind path")).filter(it => it.y + it.height > feet.y - 5.0)
+  expect toes.any(it => it.x <= plumb <= it.x + it.width)
+}
+
+test "the visitor, the ruler and the skeleton are at one scale" {
+  tab = open_tab("/")
+  meter = tab.bounding_box(css(".ruler path")).width
+  expect (tab.bounding_box(css(".exhibit .visitor")).height / meter).is_near(1.4, 0.03)
+  expect (tab.bounding_box(css(".exhibit .bones")).width / meter).is_near(11.8, 0.1)
+  expect (tab.bounding_box(css(".exhibit .bones")).height / meter).is_near(4.2, 0.1)
+}
+
+test "a post appears only under a beast that needs one" {
+  tab = open_tab("/")
+  stretch_the_neck(tab)
+  expect tab.count(css(".post")) == 0
+  tab.type("Neck bones", "20")
+  tab.type("Tail bones", "6")
+  wait(1s)
+  expect tab.bounding_box(css(".post")).x > tab.bounding_box(css(".balance circle")).x
+  expect detail(tab, "Balance point") == "past the feet"
+}
