@@ -1,3 +1,4 @@
+import icons { Icon }
 import ./bench
 import ./views/controls { Controls }
 import ./views/exhibit { Exhibit }
@@ -10,6 +11,9 @@ view Page() {
         <h1>"The Museum Skeleton"</h1>
         <p>"Stretch a dinosaur of your own, and see how it has to stand."</p>
       </hgroup>
+      <div class="row">
+        <button on.click={bench.surprise()}><Icon name={icons.dices}/>"Surprise me"</button>
+      </div>
     </header>
     <div class="workshop">
       <div class="stage"><Exhibit mount={bench.mount}/></div>

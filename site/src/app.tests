@@ -38,3 +38,13 @@ test "each part that's chosen is drawn, and the others stay" {
     == casts.armor(:plates).bone
   expect tab.attribute(css(".exhibit .tail-tip .cast"), "d") == casts.tail_tip(:club).bone
 }
+
+test "an idea sets every slider, and a surprise changes them" {
+  tab = open_tab("/")
+  for step in ["Ideas", "Tree topper", "Stretch"] { tab.click(step) }
+  before = tab.texts(css(".slider b"))
+  expect before == ["14", "52 cm", "36", "20 cm", "330 cm", "380 cm"]
+  expect tab.value("Front leg length") == "380"
+  tab.click("Surprise me")
+  expect tab.texts(css(".slider b")) != before
+}

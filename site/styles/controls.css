@@ -26,3 +26,7 @@
 .choice svg { width: 100%; height: auto; }
 .choice:hover, .choice[aria-pressed="true"] { background: var(--lit-wall); }
 .choice[aria-pressed="true"] { border-color: var(--brass); color: var(--brass); }
+
+.choices.ideas { grid-template-columns: repeat(2, minmax(0, 1fr)); }
+.ideas .choice { padding: 0.6rem 0.4rem 0.4rem; font-size: 0.85rem; }
+.choice .portrait { height: 4.4rem; overflow: visible; --line: 0.25; }

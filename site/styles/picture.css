@@ -19,11 +19,11 @@
 .floor { fill: var(--floor); }
 .floor-edge { fill: var(--wood); }
 
-.bones { fill: var(--bone); stroke: var(--bone-edge); stroke-width: 0.9; stroke-linejoin: round; }
+.bones { fill: var(--bone); stroke: var(--bone-edge); stroke-width: var(--line, 0.8); stroke-linejoin: round; }
 .bones path { vector-effect: non-scaling-stroke; }
 .bones .far { fill: var(--far-bone); }
 .bones .pelvis { fill: #dcc9a0; }
-.bones .teeth { fill: #fffdf5; stroke-width: 0.5; }
+.bones .teeth { fill: #fffdf5; stroke-width: 0.3; }
 .bones .holes { fill: #2b2a24; }
 .bones .grooves { fill: none; stroke-linecap: round; opacity: 0.5; }
 .armor, .tail-tip { fill: #e3bd86; }
@@ -52,6 +52,7 @@
 .ruler path { fill: none; stroke: var(--chalk); stroke-width: 2; }
 
 @media screen and (width < 36rem) {
+  .exhibit { --line: 0.4; }
   .caption .title { font-size: 26px; }
   .caption .detail, .ruler text { font-size: 22px; }
 }

@@ -3,14 +3,17 @@ import widgets/tabs
 import ../bench
 import ../drawing/casts { Cast }
 import ../rules/design { Design, Dial }
+import ../rules/examples
 import ../rules/parts { Armor, Skull, TailTip }
 import ../rules/point { Point }
+import ./portrait { Portrait }
 import ./skeleton { Casting }
 
 table Drawer | label: Str {
   stretch    | "Stretch"
   body       | "Body"
   parts      | "Parts"
+  ideas      | "Ideas"
 }
 
 pub view Controls() {
@@ -44,6 +47,7 @@ pub view Controls() {
           </p>
         }
         :parts => <Parts design={bench.design}/>
+        :ideas => <Ideas/>
       }
     </tabs.Panel>
   </section>
@@ -131,4 +135,23 @@ view Choice(label: Str, cast: Cast, center: Point, ...button) {
     </svg>
     {label}
   </button>
+}
+
+view Ideas() {
+  <fieldset>
+    <legend>"Start from one of these"</legend>
+    <div class="choices ideas">
+      for example in examples.all {
+        <button
+          type="button"
+          class="choice"
+          aria-pressed={example.design == bench.design}
+          on.click={bench.redesign(example.design)}
+        >
+          <Portrait design={example.design}/>
+          {example.label}
+        </button>
+      }
+    </div>
+  </fieldset>
 }
