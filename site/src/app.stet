@@ -12,6 +12,12 @@ view Page() {
         <p>"Stretch a dinosaur of your own, and see how it has to stand."</p>
       </hgroup>
       <div class="row">
+        <button class="ghost" disabled={not bench.can_undo} on.click={bench.step_back()}>
+          <Icon name={icons.undo_2}/>"Undo"
+        </button>
+        <button class="ghost" disabled={not bench.can_redo} on.click={bench.step_forward()}>
+          <Icon name={icons.redo_2}/>"Redo"
+        </button>
         <button on.click={bench.surprise()}><Icon name={icons.dices}/>"Surprise me"</button>
       </div>
     </header>

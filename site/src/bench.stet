@@ -1,13 +1,57 @@
-// The beast that's being worked on.
+// The beast that's being worked on. It's saved at every change.
+import storage
+import extra/undo
 import ./rules/design { Design, Dial }
 import ./rules/examples
 import ./rules/stance
 
-pub var design = Design {}
+live saved = storage.slot("bench", Design {}, on.outside_change: forget_history())
+var history = undo.History<Design>.new()
+
+// One drag of a slider is one step to undo, however many values it passes.
+var held: Dial? = none
+
+pub live design = @saved.value
 pub live mount = stance.mount(@design)
+pub live can_undo = @history.can_undo()
+pub live can_redo = @history.can_redo()
 
-pub fn slide(dial: Dial, value: Int) { @design.set(dial, value) }
+pub fn slide(dial: Dial, value: Int) {
+  var changed = copy @design
+  changed.set(dial, value)
+  if changed == @design { return }
+  if @held != dial { @history.record(@design) }
+  @held = dial
+  @saved.set(changed)
+}
 
-pub fn redesign(changed: Design) { @design = changed }
+pub fn let_go() { @held = none }
+
+pub fn redesign(changed: Design) {
+  if changed == @design { return }
+  @history.record(@design)
+  put_on_bench(changed)
+}
 
 pub fn surprise() { redesign(examples.surprise(Random.below(1_000_000_000))) }
+
+pub fn step_back() {
+  var earlier = copy @design
+  if @history.undo(edit earlier) { put_on_bench(earlier) }
+}
+
+pub fn step_forward() {
+  var later = copy @design
+  if @history.redo(edit later) { put_on_bench(later) }
+}
+
+fn put_on_bench(changed: Design) {
+  let_go()
+  @saved.set(changed)
+}
+
+// Otherwise, Undo here would erase what was done in another tab.
+fn forget_history() {
+  let_go()
+  @history.clear()
+}

@@ -75,6 +75,7 @@ view Slider(dial: Dial) {
       max={dial.high}
       value={@amount}
       on.input={bench.slide(dial, value)}
+      on.change={bench.let_go()}
     />
   </label>
 }
