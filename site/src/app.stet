@@ -1,8 +1,8 @@
 import icons { Icon }
 import ./bench
 import ./views/controls { Controls }
-import ./views/exhibit { Exhibit }
 import ./views/plaque { Plaque }
+import ./views/stage { Stage }
 
 view Page() {
   <main class="museum">
@@ -22,7 +22,7 @@ view Page() {
       </div>
     </header>
     <div class="workshop">
-      <div class="stage"><Exhibit mount={bench.mount}/></div>
+      <Stage/>
       <Controls/>
       <Plaque mount={bench.mount}/>
     </div>

@@ -1,4 +1,4 @@
-import test_tabs { browser_only, css, open_tab, wait }
+import test_tabs { css, open_tab, wait }
 
 with test_tabs
 
@@ -42,13 +42,13 @@ test "choosing a part twice is one step" {
 }
 
 test "each drag of a slider is one step" {
-  browser_only()
   tab = open_tab("/")
   var stops: List<Text> = [tab.value("Tail bones")]
-  for drag in [[150.0, 200.0, 250.0], [250.0, 120.0, 60.0]] {
-    tab.point_at("Tail bones", drag[0], 15.0)
+  width = tab.bounding_box("Tail bones").width
+  for drag in [[0.5, 0.7, 0.85], [0.85, 0.4, 0.2]] {
+    tab.point_at("Tail bones", drag[0] * width, 15.0)
     tab.pointer_down()
-    for x in drag { tab.point_at("Tail bones", x, 15.0) }
+    for x in drag { tab.point_at("Tail bones", x * width, 15.0) }
     tab.pointer_up()
     stops.push(tab.value("Tail bones"))
   }

@@ -30,3 +30,17 @@
 .choices.ideas { grid-template-columns: repeat(2, minmax(0, 1fr)); }
 .ideas .choice { padding: 0.6rem 0.4rem 0.4rem; font-size: 0.85rem; }
 .choice .portrait { height: 4.4rem; overflow: visible; --line: 0.25; }
+
+.tools {
+  grid-area: tools;
+  display: flex;
+  flex-wrap: wrap;
+  align-items: center;
+  gap: 0.4rem 1rem;
+  min-height: 3rem;
+  padding: 0.5rem 8rem 0.5rem 1rem;
+  border-top: 1px solid #ffffff1a;
+  border-radius: 0 0 12px 12px;
+  background: var(--floor);
+  color: var(--chalk);
+}

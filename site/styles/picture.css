@@ -9,6 +9,7 @@
   --bone-edge: #43301c;
   --brass: #f0c56a;
   --balance: #4fe3c1;
+  --flesh: #c8603c;
   --chalk: #f6efdf;
 }
 
@@ -28,6 +29,9 @@
 .bones .grooves { fill: none; stroke-linecap: round; opacity: 0.5; }
 .armor, .tail-tip { fill: #e3bd86; }
 .armor > :nth-child(even) { fill: #cda068; }
+
+.flesh { fill: var(--flesh); opacity: 0.75; }
+.flesh .head { stroke: var(--flesh); stroke-width: 7; stroke-linejoin: round; }
 
 .visitor { stroke-linecap: round; stroke-linejoin: round; }
 .visitor .trousers { stroke: #6f9bd1; stroke-width: 9; }

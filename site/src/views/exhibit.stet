@@ -7,9 +7,9 @@ import ../rules/stance { Mount }
 import ../rules/words
 import ./markers { BalancePoint, Caption, Footprint, Post, Ruler }
 import ./scenery { Floor, Room, Visitor }
-import ./skeleton { Skeleton }
+import ./skeleton { Flesh, Skeleton }
 
-pub view Exhibit(mount: Mount) {
+pub view Exhibit(mount: Mount, shows_flesh: Bool, shows_labels: Bool) {
   live figure = Figure(mount)
   live extent = Extent(@figure)
   live camera = Camera(@extent)
@@ -27,6 +27,7 @@ pub view Exhibit(mount: Mount) {
       <Post top={@camera.project(@figure.point_above(from_mm(x)))}/>
     }
     <g transform="translate({@camera.hips} {floor}) scale({@camera.scale})">
+      if shows_flesh { <Flesh figure={@figure}/> }
       <Skeleton figure={@figure}/>
       <Visitor x={@extent.visitor_x()}/>
     </g>
@@ -36,7 +37,7 @@ pub view Exhibit(mount: Mount) {
     if mount.stance is :four_legs(fours) {
       <Footprint footing={fours.front_feet} camera={@camera}/>
     }
-    for label in @captions { <Caption label={label}/> }
+    for label in @captions if shows_labels { <Caption label={label}/> }
     <BalancePoint place={@camera.project(@figure.balance)}/>
   </svg>
 }

@@ -4,6 +4,7 @@ import ../drawing/casts { Cast }
 import ../drawing/figure { Figure }
 import ../drawing/limbs { DrawnLeg }
 import ../drawing/outline { coordinates, path }
+import ../drawing/silhouette
 import ../rules/fittings { Fitting }
 
 pub view Skeleton(figure: Figure) {
@@ -39,6 +40,13 @@ view Backbone(drawn: DrawnBackbone) {
 view Leg(drawn: DrawnLeg) {
   <g class="leg-{drawn.leg.pair.name}">
     for i, bone in drawn.bones() key i { <path d={path(bone)}/> }
+  </g>
+}
+
+pub view Flesh(figure: Figure) {
+  <g class="flesh">
+    for i, outline in silhouette.outlines(figure) key i { <path d={path(outline)}/> }
+    <g class="head"><Fitted fitting={figure.skull} cast={casts.skull(figure.design.skull)}/></g>
   </g>
 }
 
