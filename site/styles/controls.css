@@ -44,3 +44,5 @@
   background: var(--floor);
   color: var(--chalk);
 }
+
+.count { min-width: 8.25rem; }

@@ -27,6 +27,7 @@
 .bones .teeth { fill: #fffdf5; stroke-width: 0.3; }
 .bones .holes { fill: #2b2a24; }
 .bones .grooves { fill: none; stroke-linecap: round; opacity: 0.5; }
+.bones .lit { fill: #ffb020; --far-bone: #d98500; }
 .armor, .tail-tip { fill: #e3bd86; }
 .armor > :nth-child(even) { fill: #cda068; }
 
@@ -46,6 +47,10 @@
 .caption .detail, .ruler text { fill: var(--chalk); font-size: 17px; }
 .caption line { stroke: var(--brass); opacity: 0.6; }
 .caption circle { fill: var(--brass); stroke: var(--bone-edge); }
+
+.caption, .balance, .number-tag, .near, .shoulder-blade { pointer-events: none; }
+.number-tag path { fill: #ffb020; stroke: var(--bone-edge); }
+.number-tag text { fill: #241503; font-size: 22px; font-weight: 700; text-anchor: middle; }
 
 .balance { fill: var(--balance); }
 .balance circle { fill: #10262b; stroke: var(--balance); stroke-width: 3; }

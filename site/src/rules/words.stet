@@ -1,4 +1,5 @@
 // What the museum writes about a beast.
+import ./design { Design, Region }
 import ./parts { Skull }
 import ./stance { Mount }
 
@@ -57,6 +58,21 @@ fn epithet(mount: Mount) -> (Str, Str) {
     :plain if mount.stance is :two_legs => ("bipes", "on two feet")
     :plain => ("quadrupes", "on four feet")
   }
+}
+
+// Names the backbone that has this index, counting from the skull. Returns none past the last one.
+pub fn backbone(design: Design, index: Int) -> Text? {
+  var number = index + 1
+  for region in Region.all {
+    if number <= design.bones_in(region) {
+      ribs = if region == :back { ", with rib pair {number}" } else { "" }
+      return "Backbone {index + 1} of {design.backbone_count()} is in the {region.name}{ribs}."
+    }
+
+    number -= design.bones_in(region)
+  }
+
+  none
 }
 
 pub fn verdict(mount: Mount) -> Str {

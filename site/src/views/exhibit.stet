@@ -5,11 +5,11 @@ import ../drawing/labels
 import ../rules/point { from_mm }
 import ../rules/stance { Mount }
 import ../rules/words
-import ./markers { BalancePoint, Caption, Footprint, Post, Ruler }
+import ./markers { BalancePoint, Caption, Footprint, NumberTag, Post, Ruler }
 import ./scenery { Floor, Room, Visitor }
 import ./skeleton { Flesh, Skeleton }
 
-pub view Exhibit(mount: Mount, shows_flesh: Bool, shows_labels: Bool) {
+pub view Exhibit(mount: Mount, shows_flesh: Bool, shows_labels: Bool, lit: Int?, on.point: Int) {
   live figure = Figure(mount)
   live extent = Extent(@figure)
   live camera = Camera(@extent)
@@ -28,7 +28,7 @@ pub view Exhibit(mount: Mount, shows_flesh: Bool, shows_labels: Bool) {
     }
     <g transform="translate({@camera.hips} {floor}) scale({@camera.scale})">
       if shows_flesh { <Flesh figure={@figure}/> }
-      <Skeleton figure={@figure}/>
+      <Skeleton figure={@figure} lit={lit} on.point={on.point(value)}/>
       <Visitor x={@extent.visitor_x()}/>
     </g>
     <Floor/>
@@ -39,5 +39,8 @@ pub view Exhibit(mount: Mount, shows_flesh: Bool, shows_labels: Bool) {
     }
     for label in @captions if shows_labels { <Caption label={label}/> }
     <BalancePoint place={@camera.project(@figure.balance)}/>
+    if lit is some(index) and @figure.backbones.get(index) is some(drawn) {
+      <NumberTag number={index + 1} place={@camera.project(drawn.bone.center)}/>
+    }
   </svg>
 }

@@ -13,6 +13,13 @@ pub view Caption(label: Label) {
   </g>
 }
 
+pub view NumberTag(number: Int, place: Point) {
+  <g class="number-tag" transform="translate({place.x} {place.y})">
+    <path d="M0-14L-12-34a21 21 0 1 1 24 0Z"/>
+    <text y="-43">{number}</text>
+  </g>
+}
+
 // The engineer's sign for a center of gravity, with a plumb line down to the floor.
 pub view BalancePoint(place: Point) {
   <g class="balance" transform="translate({place.x} {place.y})">

@@ -7,7 +7,8 @@ import ../drawing/outline { coordinates, path }
 import ../drawing/silhouette
 import ../rules/fittings { Fitting }
 
-pub view Skeleton(figure: Figure) {
+// `lit` and `on.point` name a backbone by its index.
+pub view Skeleton(figure: Figure, lit: Int? = none, on.point: Int) {
   <g class="bones">
     <g class="far"><Leg drawn={figure.hind.far}/><Leg drawn={figure.front.far}/></g>
     <g class="armor">
@@ -21,14 +22,16 @@ pub view Skeleton(figure: Figure) {
     for i, bone in figure.pelvis key i { <path class="pelvis" d={path(bone)}/> }
     <g class="skull"><Fitted fitting={figure.skull} cast={casts.skull(figure.design.skull)}/></g>
     // The backbones go over the skull and the pelvis, so that every one can be counted.
-    for i, drawn in figure.backbones key i { <Backbone drawn={drawn}/> }
-    <path d={path(figure.shoulder_blade)}/>
+    for i, drawn in figure.backbones key i {
+      <Backbone drawn={drawn} is_lit={lit == i} on.point={on.point(i)}/>
+    }
+    <path class="shoulder-blade" d={path(figure.shoulder_blade)}/>
     <g class="near"><Leg drawn={figure.hind.near}/><Leg drawn={figure.front.near}/></g>
   </g>
 }
 
-view Backbone(drawn: DrawnBackbone) {
-  <g class="backbone in-{drawn.bone.region.name}">
+view Backbone(drawn: DrawnBackbone, is_lit: Bool, on.point) {
+  <g class="backbone in-{drawn.bone.region.name}" class.lit={is_lit} on.pointerenter={on.point()}>
     if drawn.ribs is some(pair) {
       <path class="rib far" d={path(pair.far.outline())}/>
       <path class="rib" d={path(pair.near.outline())}/>

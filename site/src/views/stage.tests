@@ -1,4 +1,4 @@
-import test_tabs { css, open_tab }
+import test_tabs { css, open_tab, wait }
 
 with test_tabs
 
@@ -9,4 +9,40 @@ test "the switches put flesh on and take labels off" {
   tab.click("Labels")
   expect tab.count(css(".flesh > path")) == 5 and tab.count(css(".caption")) == 0
   expect tab.count(css(".exhibit .vertebra")) == 60
+}
+
+test "counting lights each backbone in turn, with its own ribs" {
+  tab = open_tab("/")
+  tab.click("Count backbones")
+  wait(100ms)
+  expect tab.is_visible("Backbone 1 of 60 is in the neck.") and tab.count(css(".lit .rib")) == 0
+  wait(2250ms)
+  expect tab.is_visible("Backbone 10 of 60 is in the back, with rib pair 1.")
+  expect tab.count(css(".in-neck + .lit .rib")) == 2 and tab.texts(css(".number-tag")) == ["10"]
+  wait(20s)
+  expect tab.is_visible("Backbone 60 of 60 is in the tail.") and tab.is_visible("Count backbones")
+}
+
+test "a count can be stopped" {
+  tab = open_tab("/")
+  tab.click("Count backbones")
+  wait(600ms)
+  tab.click("Stop counting")
+  wait(5s)
+  expect tab.texts(css(".number-tag")) == ["3"]
+}
+
+test "taking bones away ends a count" {
+  tab = open_tab("/")
+  tab.click("Count backbones")
+  wait(12s)
+  tab.type("Tail bones", "6")
+  wait(1s)
+  expect tab.count(css(".number-tag, .lit")) == 0 and tab.is_visible("Count backbones")
+}
+
+test "pointing at a backbone names it" {
+  tab = open_tab("/")
+  tab.hover(css(".exhibit .in-hips + .in-tail"))
+  expect tab.is_visible("Backbone 27 of 60 is in the tail.")
 }
