@@ -10,6 +10,7 @@ import ./backbones { DrawnBackbone, has_the_right_ribs }
 import ./girdles
 import ./limbs { DrawnLeg, Leg }
 import ./outline { Outline }
+import ./posture { Posture }
 
 pub data LegPair { near: DrawnLeg, far: DrawnLeg }
 
@@ -33,10 +34,13 @@ pub type Figure {
   // Each pair of ribs starts at its own bone of the back, and each of those bones has a pair.
   claim every drawn in @backbones { has_the_right_ribs(drawn) }
 
-pub fn Figure.new(mount: Mount) -> Figure {
+pub fn Figure.new(mount: Mount) -> Figure { Figure.posed(mount, Posture(mount)) }
+
+pub fn Figure.posed(mount: Mount, moment: Posture) -> Figure {
   claim result.design == mount.design
 
-  (design, pose) = (mount.design, mount.pose)
+  posture = moment.on_legs_of(F64(mount.design.hind_leg_length))
+  (design, pose) = (mount.design, posture.pose)
   spine = lay_out(design, pose)
   lumps = flesh.weigh(design, pose, spine)
   shoulder = shoulder_socket(design, pose, spine)
@@ -49,8 +53,8 @@ pub fn Figure.new(mount: Mount) -> Figure {
     tail_tip: fittings.tail_tip(design, spine),
     pelvis: girdles.pelvis(design, pose),
     shoulder_blade: girdles.shoulder_blade(shoulder, spine[design.neck_bones + 4], blade_width),
-    hind: hind_legs(mount, pose, from_mm(mount.hind_feet.middle)),
-    front: front_legs(mount, shoulder),
+    hind: hind_legs(mount, pose, posture.step),
+    front: front_legs(mount, shoulder, posture.arms_down),
     balance: Point(from_mm(balance_of(lumps)), from_mm(balance_height_of(lumps))),
   }
 }
@@ -102,17 +106,13 @@ fn hind_legs(mount: Mount, pose: Pose, middle: F64) -> LegPair {
   }
 }
 
-fn front_legs(mount: Mount, socket: Point) -> LegPair {
+fn front_legs(mount: Mount, socket: Point, down: F64) -> LegPair {
   length = F64(mount.design.front_leg_length)
   leg = Leg { pair: :front, socket, length, thickness: from_mm(mount.front_legs.thickness) }
-  match mount.stance {
-    :two_legs => LegPair { near: leg.bent(leg.tucked(1.0)), far: leg.bent(leg.tucked(0.6)) }
-    :four_legs(fours) => {
-      middle = from_mm(fours.front_feet.middle)
-      LegPair {
-        near: leg.bent(leg.standing_at(middle - 0.12 * length)),
-        far: leg.bent(leg.standing_at(middle + 0.06 * length)),
-      }
-    }
+  (near, far) =
+    (leg.standing_at(socket.x - 0.12 * length), leg.standing_at(socket.x + 0.06 * length))
+  LegPair {
+    near: leg.bent(leg.tucked(1.0) * (1.0 - down) + near * down),
+    far: leg.bent(leg.tucked(0.6) * (1.0 - down) + far * down),
   }
 }

@@ -16,7 +16,9 @@ fn expect_a_sound_figure(design: Design) {
     expect is_on_the_floor(arm) == (beast.stance is :four_legs(_))
   }
 
-  if beast.stance is :two_legs {
+  if beast.stance is :four_legs(fours) {
+    expect figure.front.near.ball.x < from_mm(fours.front_feet.middle) < figure.front.far.ball.x
+  } else {
     toe = figure.hind.near.ball.x + 0.17 * F64(design.hind_leg_length)
     expect figure.hind.far.ball.x < figure.balance.x < toe
   }
@@ -65,4 +67,10 @@ test "a long, heavy tail on short legs doesn't scrape the floor" {
     tail_bones: 59,
     front_leg_length: 50,
   })
+}
+
+test "a new beast can be drawn in the last one's posture" (old_design: Design, design: Design) {
+  figure = Figure.posed(mount(design), Posture(mount(old_design)))
+  expect figure.extremes().all(point => point.x.is_finite() and point.y.is_finite())
+  expect is_on_the_floor(figure.hind.near)
 }

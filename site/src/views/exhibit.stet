@@ -2,6 +2,7 @@
 import ../drawing/camera { Camera, Extent, floor, height, width }
 import ../drawing/figure { Figure }
 import ../drawing/labels
+import ../drawing/posture { Posture }
 import ../rules/point { from_mm }
 import ../rules/stance { Mount }
 import ../rules/words
@@ -10,11 +11,29 @@ import ./scenery { Floor, Room, Visitor }
 import ./skeleton { Flesh, Skeleton }
 
 pub view Exhibit(mount: Mount, shows_flesh: Bool, shows_labels: Bool, lit: Int?, on.point: Int) {
-  live figure = Figure(mount)
+  var posture = Posture(mount)
+  live goal = Posture(mount)
+  live figure = Figure.posed(mount, @posture)
   live extent = Extent(@figure)
   live camera = Camera(@extent)
   live captions = labels.arrange(mount, @figure, @camera)
   live spoken = @captions.map(label => "{label.title}: {label.detail}.").join(" ")
+
+  task settle {
+    run while @posture != @goal
+
+    if Window.matches_media("(prefers-reduced-motion: reduce)") {
+      @posture = @goal
+      return
+    }
+
+    var last_frame = await Window.next_frame()
+    loop {
+      now = await Window.next_frame()
+      @posture = @posture.eased_toward(@goal, now - last_frame)
+      last_frame = now
+    }
+  }
 
   <svg
     class="exhibit"

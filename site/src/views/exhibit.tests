@@ -60,3 +60,37 @@ test "a post appears only under a beast that needs one" {
   expect tab.bounding_box(css(".post")).x > tab.bounding_box(css(".balance circle")).x
   expect detail(tab, "Balance point") == "past the feet"
 }
+
+fn arm_bone(tab: BrowserTab) -> Text? {
+  tab.attribute(css(".exhibit .near .leg-front > :last-child"), "d")
+}
+
+test "a beast lowers itself gradually, and ends just as a fresh page would draw it" {
+  tab = open_tab("/")
+  stretch_the_neck(tab)
+  wait(100ms)
+  partway = arm_bone(tab)
+  wait(1s)
+  settled = arm_bone(tab)
+  tab.reload()
+  expect partway != settled and settled == arm_bone(tab)
+}
+
+test "a beast that's interrupted on its way down gets back up" {
+  tab = open_tab("/")
+  upright = arm_bone(tab)
+  stretch_the_neck(tab)
+  wait(100ms)
+  for step in ["Ideas", "Big hunter"] { tab.click(step) }
+  wait(1s)
+  expect arm_bone(tab) == upright
+}
+
+test "with reduced motion, the stance changes at once" {
+  tab = open_tab("/")
+  tab.set_reduced_motion(true)
+  stretch_the_neck(tab)
+  at_once = arm_bone(tab)
+  wait(1s)
+  expect arm_bone(tab) == at_once
+}
