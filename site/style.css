@@ -3,6 +3,7 @@
 @import "./styles/controls.css";
 @import "./styles/picture.css";
 @import "./styles/plaque.css";
+@import "./styles/gallery.css";
 
 @palette { color: #1d5c5e; gray: warm }
 

@@ -1,6 +1,8 @@
 import icons { Icon }
+import widgets/toasts
 import ./bench
 import ./views/controls { Controls }
+import ./views/gallery { Gallery }
 import ./views/plaque { Plaque }
 import ./views/stage { Stage }
 
@@ -26,5 +28,7 @@ view Page() {
       <Controls/>
       <Plaque mount={bench.mount}/>
     </div>
+    <Gallery/>
+    <toasts.ToastList/>
   </main>
 }

@@ -11,7 +11,7 @@
 }
 
 .plaque > div { display: grid; gap: 0.3rem; align-content: space-between; }
-.plaque h2 { font: italic 700 1.5rem/1.15 var(--font-heading); }
+.plaque h2 { font: italic 700 1.5rem/1.15 var(--font-heading); overflow-wrap: anywhere; }
 .plaque h3 { font: 700 1.25rem var(--font-heading); color: var(--primary-text); }
 .plaque dl { display: flex; flex-wrap: wrap; justify-content: space-between; gap: 0.25rem 0.75rem; }
 .plaque dl > div { display: block; }

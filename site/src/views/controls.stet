@@ -6,6 +6,7 @@ import ../rules/design { Design, Dial }
 import ../rules/examples
 import ../rules/parts { Armor, Skull, TailTip }
 import ../rules/point { Point }
+import ./gallery { NameForm }
 import ./portrait { Portrait }
 import ./skeleton { Casting }
 
@@ -50,6 +51,7 @@ pub view Controls() {
         :ideas => <Ideas/>
       }
     </tabs.Panel>
+    <NameForm/>
   </section>
 }
 

@@ -1,6 +1,7 @@
 // The sign in front of the exhibit.
 import ../drawing/camera { Extent }
 import ../drawing/figure { Figure }
+import ../hall
 import ../rules/stance { Legs, Mount }
 import ../rules/words
 
@@ -10,7 +11,10 @@ pub view Plaque(mount: Mount) {
 
   <section class="plaque" aria-label="About this beast">
     <div>
-      <h2>{@species.name}</h2>
+      <h2>
+        if hall.name_of(mount.design) is some(name) and name != @species.name { "{name} the " }
+        {@species.name}
+      </h2>
       <p class="meaning">"“The {@species.meaning}”"</p>
       <dl>
         <div><dt>"Length"</dt><dd>{words.meters(@extent.right - @extent.left)}</dd></div>

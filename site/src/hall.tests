@@ -1,0 +1,66 @@
+import test_tabs { BrowserTab, css, open_tab, wait }
+import ./helpers { stretch_the_neck }
+
+with test_tabs
+
+fn keep_as(tab: BrowserTab, name: Str) {
+  tab.type("Name your beast", name)
+  tab.press_in("Name your beast", "enter")
+}
+
+fn names(tab: BrowserTab) -> List<Text> { tab.texts(css(".gallery h3")) }
+
+fn open_with_two_beasts() -> BrowserTab {
+  tab = open_tab("/")
+  keep_as(tab, "Chomper")
+  stretch_the_neck(tab)
+  keep_as(tab, "Noodle")
+  tab
+}
+
+test "the hall keeps its beasts, newest first" {
+  tab = open_with_two_beasts()
+  tab.reload()
+  expect names(tab) == ["Noodle", "Chomper"]
+  expect tab.texts(css(".sign p")) == ["15.7 m long, 7,495 kg", "11.8 m long, 6,699 kg"]
+  expect tab.count(css(".gallery .vertebra")) == 65 + 60
+  tab.click("Open Chomper")
+  expect tab.value("Neck bones") == "9"
+  expect tab.texts(css(".plaque h2")) == ["Chomper the Megavenator bipes"]
+}
+
+test "a beast with no name goes by its species, and isn't added twice" {
+  tab = open_tab("/")
+  expect tab.has_text(css(".gallery"), "Your hall is empty.")
+  tab.type("Name your beast", "  ")
+  tab.click("Add to my hall")
+  expect names(tab) == ["Megavenator bipes"] and tab.is_disabled("In my hall")
+  keep_as(tab, " Rex ")
+  expect names(tab) == ["Rex"]
+}
+
+test "a removed beast can be put back in its place" {
+  tab = open_with_two_beasts()
+  tab.click("Remove Noodle")
+  expect names(tab) == ["Chomper"]
+  tab.click("Put it back")
+  expect names(tab) == ["Noodle", "Chomper"]
+}
+
+test "a beast that was added again isn't put back as well" {
+  tab = open_with_two_beasts()
+  tab.click("Remove Noodle")
+  keep_as(tab, "Spaghetti")
+  tab.click("Put it back")
+  expect names(tab) == ["Spaghetti", "Chomper"]
+}
+
+test "two tabs share one hall" {
+  (first, second) = (open_with_two_beasts(), open_tab("/"))
+  first.click("Remove Chomper")
+  second.type("Tail bones", "20")
+  keep_as(second, "Stumpy")
+  first.click("Put it back")
+  wait(1s)
+  expect names(first) == ["Stumpy", "Noodle", "Chomper"] and names(second) == names(first)
+}
