@@ -64,3 +64,11 @@ test "two tabs share one hall" {
   wait(1s)
   expect names(first) == ["Stumpy", "Noodle", "Chomper"] and names(second) == names(first)
 }
+
+test "a beast that needs a post has one in the hall too" {
+  tab = open_with_two_beasts()
+  tab.type("Neck bones", "20")
+  tab.type("Tail bones", "6")
+  keep_as(tab, "Tippy")
+  expect tab.count(css(".gallery .post")) == 1
+}

@@ -56,7 +56,7 @@
 .balance circle { fill: #10262b; stroke: var(--balance); stroke-width: 3; }
 .plumb-line { stroke: var(--balance); stroke-width: 2.5; stroke-dasharray: 7 5; }
 .footprint { fill: var(--balance); }
-.post { fill: none; stroke: #e5533d; stroke-width: 6; stroke-linecap: round; }
+.post { fill: none; stroke: #e5533d; stroke-width: 4; stroke-linecap: round; vector-effect: non-scaling-stroke; }
 .stripes { stroke: #ffffff22; stroke-width: 14; }
 .ruler path { fill: none; stroke: var(--chalk); stroke-width: 2; }
 

@@ -25,6 +25,7 @@ pub type Figure {
   pub readonly hind: LegPair,
   pub readonly front: LegPair,
   pub readonly balance: Point,
+  pub readonly post: F64?,
 }
   // The drawing has exactly the backbones that were requested, in all and in each region.
   claim @backbones.size == @design.backbone_count()
@@ -56,6 +57,7 @@ pub fn Figure.posed(mount: Mount, moment: Posture) -> Figure {
     hind: hind_legs(mount, pose, posture.step),
     front: front_legs(mount, shoulder, posture.arms_down),
     balance: Point(from_mm(balance_of(lumps)), from_mm(balance_height_of(lumps))),
+    post: if mount.stance is :four_legs(fours) { fours.prop.map(from_mm) } else { none },
   }
 }
 
@@ -72,17 +74,22 @@ pub fn Figure.extremes(self) -> List<Point> {
   for leg in @legs() { points.extend([leg.knee, leg.ankle, leg.ball]) }
   for piece in @armor { points.push(piece.offset(-0.1, 1.0)) }
   points.extend([
-    @skull.offset(1.0, 0.0), @skull.offset(0.9, -0.4), @skull.offset(0.1, -0.3),
-    @skull.offset(0.1, 0.4),
+    @skull.offset(1.0, 0.0),
+    @skull.offset(0.9, -0.4),
+    @skull.offset(0.1, -0.3),
+    @skull.offset(@design.skull.peak.0, @design.skull.peak.1),
   ])
   points.extend([
-    @tail_tip.offset(-0.8, 0.0), @tail_tip.offset(-0.4, -0.35), @tail_tip.offset(-0.4, 0.35),
+    @tail_tip.offset(-0.8, 0.0),
+    @tail_tip.offset(-0.4, -0.35),
+    @tail_tip.offset(-0.2, @design.tail_tip.peak),
   ])
   points
 }
 
-// Where a post that stands at x meets the spine, or else the skull or the club at its end.
-pub fn Figure.point_above(self, x: F64) -> Point {
+// Where the post meets the spine, or else the skull or the club at its end.
+pub fn Figure.post_top(self) -> Point? {
+  x = try @post
   holds = @backbones.map(drawn => drawn.bone.center)
     + [@skull.offset(0.4, 0.0), @tail_tip.offset(-0.3, 0.0)]
   nearest = holds.min_by(point => (point.x - x).abs()) else panic("a figure has no bones")

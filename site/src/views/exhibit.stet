@@ -3,10 +3,9 @@ import ../drawing/camera { Camera, Extent, floor, height, width }
 import ../drawing/figure { Figure }
 import ../drawing/labels
 import ../drawing/posture { Posture }
-import ../rules/point { from_mm }
 import ../rules/stance { Mount }
 import ../rules/words
-import ./markers { BalancePoint, Caption, Footprint, NumberTag, Post, Ruler }
+import ./markers { BalancePoint, Caption, Footprint, NumberTag, Ruler }
 import ./scenery { Floor, Room, Visitor }
 import ./skeleton { Flesh, Skeleton }
 
@@ -42,9 +41,6 @@ pub view Exhibit(mount: Mount, shows_flesh: Bool, shows_labels: Bool, lit: Int?,
     aria-label="The mounted skeleton. {words.verdict(mount)}. {@spoken}"
   >
     <Room/>
-    if mount.stance is :four_legs(fours) and fours.prop is some(x) {
-      <Post top={@camera.project(@figure.point_above(from_mm(x)))}/>
-    }
     <g transform="translate({@camera.hips} {floor}) scale({@camera.scale})">
       if shows_flesh { <Flesh figure={@figure}/> }
       <Skeleton figure={@figure} lit={lit} on.point={on.point(value)}/>

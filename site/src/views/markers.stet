@@ -37,10 +37,6 @@ pub view Footprint(footing: Footing, camera: Camera) {
   <rect class="footprint" x={@heel} y={floor} width={@toe - @heel} height="14"/>
 }
 
-pub view Post(top: Point) {
-  <path class="post" d="M{top.x - 16.0} {floor - 3.0}h32h-16V{top.y}"/>
-}
-
 // The edge of the floor is striped in meters.
 pub view Ruler(camera: Camera) {
   live meter = 100.0 * camera.scale

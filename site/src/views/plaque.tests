@@ -1,5 +1,6 @@
-import test_tabs { css, open_tab }
+import test_tabs { css, open_tab, wait }
 import ../helpers { stretch_the_neck }
+import ../rules/parts { Skull }
 
 with test_tabs
 
@@ -15,7 +16,7 @@ test "the plaque follows the beast from two legs to four" {
   stretch_the_neck(tab)
   expect tab.texts(css(".plaque h2, .plaque h3"))
     == ["Dolichovenator quadrupes", "Stands on four legs"]
-  expect tab.texts(css(".plaque dd")) == ["15.7 m", "3.9 m", "65", "7,495 kg"]
+  expect tab.texts(css(".plaque dd")) == ["15.7 m", "3.8 m", "65", "7,495 kg"]
   expect tab.texts(css(".load")) == ["Hind legs carry 2,609 kg", "Front legs carry 4,886 kg"]
 }
 
@@ -25,4 +26,20 @@ test "the plaque's advice works" {
   expect tab.has_text(css(".reason"), "26 cm too far forward for two legs. Try a longer tail")
   tab.type("Tail bones", "45")
   expect tab.is_visible("Stands on two legs")
+}
+
+test "the height on the plaque is that of the drawing, whatever the skull" {
+  tab = open_tab("/")
+  tab.click("Parts")
+  for skull in Skull.all {
+    tab.click(skull.label)
+    wait(1s)
+    drawn =
+      tab.bounding_box(css(".exhibit .bones")).height / tab.bounding_box(css(".ruler path")).width
+    written = tab.texts(css(".plaque dd"))[1].cut(' ').0.to_float() else panic("no height")
+
+    // The plaque rounds by up to 5 cm. The browser measures a tilted skull by its tilted box, whose
+    // corner is up to 8 cm higher than the bone.
+    expect -0.05 < drawn - written < 0.05 + 0.08
+  }
 }

@@ -9,6 +9,9 @@ import ../rules/fittings { Fitting }
 
 // `lit` and `on.point` name a backbone by its index.
 pub view Skeleton(figure: Figure, lit: Int? = none, on.point: Int) {
+  if figure.post_top() is some(top) {
+    <path class="post" d="M{coordinates(top)}V-3h-25h50"/>
+  }
   <g class="bones">
     <g class="far"><Leg drawn={figure.hind.far}/><Leg drawn={figure.front.far}/></g>
     <g class="armor">
