@@ -4,6 +4,7 @@
 @import "./styles/picture.css";
 @import "./styles/plaque.css";
 @import "./styles/gallery.css";
+@import "./styles/print.css";
 
 @palette { color: #1d5c5e; gray: warm }
 

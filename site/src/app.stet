@@ -20,6 +20,9 @@ view Page() {
         <button class="ghost" disabled={not bench.can_redo} on.click={bench.step_forward()}>
           <Icon name={icons.redo_2}/>"Redo"
         </button>
+        <button class="ghost wide-only" on.click={Window.print()}>
+          <Icon name={icons.printer}/>"Print"
+        </button>
         <button on.click={bench.surprise()}><Icon name={icons.dices}/>"Surprise me"</button>
       </div>
     </header>

@@ -48,3 +48,27 @@ test "an idea sets every slider, and a surprise changes them" {
   tab.click("Surprise me")
   expect tab.texts(css(".slider b")) != before
 }
+
+test "a printout has the exhibit and its plaque, and no controls" {
+  tab = open_tab("/")
+  expect tab.is_visible("Neck bones")
+  tab.set_printing(true)
+  expect tab.is_visible(css(".exhibit")) and tab.is_visible("Stands on two legs")
+  expect not tab.is_visible("Neck bones")
+}
+
+test "the page fits a phone" {
+  tab = open_tab("/")
+  tab.resize(360, 740)
+  for step in ["Ideas", "Tree topper", "Add to my hall", "Parts"] {
+    tab.click(step)
+    expect not tab.overflows_horizontally(css("html"))
+  }
+}
+
+test "the drawing and the plaque still agree after random play" {
+  set_time_limit(120s)
+  tab = open_tab("/")
+  tab.run_random_steps(60)
+  expect tab.texts(css(".plaque dd"))[2] == "{tab.count(css(".exhibit .vertebra"))}"
+}
