@@ -1,10 +1,23 @@
-.controls { padding: 0.5rem 1.1rem 1.1rem; border: 1px solid var(--border); border-radius: 12px; background: var(--card); }
+.controls {
+  padding: 0.5rem 1.1rem 1.1rem;
+  border: 1px solid var(--border);
+  border-radius: 12px;
+  background: var(--card);
+}
+
 .controls [role="tab"] { flex: 1; justify-content: center; }
 .controls [role="tabpanel"] { display: grid; gap: 1.1rem; padding-top: 1rem; }
 .controls fieldset { display: grid; gap: 0.6rem; margin: 0; padding: 0; border: 0; }
 .controls legend { margin-bottom: 0.4rem; font: 700 1.15rem var(--font-heading); }
 
-.slider { display: flex; flex-flow: row wrap; justify-content: space-between; gap: 0.1rem; font-weight: 400; }
+.slider {
+  display: flex;
+  flex-flow: row wrap;
+  justify-content: space-between;
+  gap: 0.1rem;
+  font-weight: 400;
+}
+
 .slider b { color: var(--primary-text); font-variant-numeric: tabular-nums; }
 .slider input { width: 100%; height: 1.9rem; cursor: grab; }
 
@@ -24,6 +37,7 @@
 }
 
 .choice svg { width: 100%; height: auto; }
+.choice .nothing { fill: none; stroke: var(--far-bone); stroke-width: 4; stroke-dasharray: 9 7.3; }
 .choice:hover, .choice[aria-pressed="true"] { background: var(--lit-wall); }
 .choice[aria-pressed="true"] { border-color: var(--brass); color: var(--brass); }
 

@@ -1,10 +1,34 @@
-.name-form { display: flex; flex-flow: row nowrap; align-items: end; gap: 0.5rem; margin-top: 1rem; padding-top: 1rem; border-top: 1px solid var(--border); }
+.name-form {
+  display: flex;
+  flex-flow: row nowrap;
+  align-items: end;
+  gap: 0.5rem;
+  margin-top: 1rem;
+  padding-top: 1rem;
+  border-top: 1px solid var(--border);
+}
+
 .name-form label { flex: 1; min-width: 0; }
 .name-form button { flex: none; align-self: end; }
 
-.gallery { display: grid; grid-template-columns: minmax(0, 1fr); gap: 0.6rem; margin-top: 0.75rem; outline: none; }
+.gallery {
+  display: grid;
+  grid-template-columns: minmax(0, 1fr);
+  gap: 0.6rem;
+  margin-top: 0.75rem;
+  outline: none;
+}
+
 .gallery h2 { font: 700 1.5rem var(--font-heading); }
-.vacant { max-width: none; padding: 3rem 1rem; border-radius: 12px; background: var(--dim-wall); color: var(--chalk); text-align: center; }
+
+.vacant {
+  max-width: none;
+  padding: 3rem 1rem;
+  border-radius: 12px;
+  background: var(--dim-wall);
+  color: var(--chalk);
+  text-align: center;
+}
 
 .gallery ul {
   --sign-height: 8.5rem;
@@ -22,5 +46,14 @@
 
 .gallery li { display: grid; flex: none; justify-items: center; margin: 0; }
 .gallery li > svg { max-width: none; overflow: visible; --line: 0.4; }
-.sign { display: grid; justify-items: center; align-content: center; padding-top: 8px; height: var(--sign-height); color: var(--chalk); }
+
+.sign {
+  display: grid;
+  justify-items: center;
+  align-content: center;
+  padding-top: 8px;
+  height: var(--sign-height);
+  color: var(--chalk);
+}
+
 .sign h3 { color: var(--brass); font: italic 700 1.15rem var(--font-heading); }

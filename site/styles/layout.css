@@ -1,7 +1,33 @@
+:root {
+  --font-heading: "Iowan Old Style", "Palatino Linotype", Palatino, Georgia, serif;
+  --paper: #f5eedf;
+  --plaque: #fffaee;
+  --plaque-edge: #b99a55;
+}
+
+@media screen and (prefers-color-scheme: dark) {
+  :root { --paper: #171513; --plaque: #231f19; --plaque-edge: #7a6533; }
+}
+
 html, body { background: var(--paper); }
 
-.museum { display: grid; grid-template-columns: minmax(0, 1fr); gap: 1rem; max-width: 96rem; margin: auto; padding: 1rem 1.5rem 3rem; }
-.museum > header { display: flex; flex-wrap: wrap; align-items: center; justify-content: space-between; gap: 0.5rem 1rem; }
+.museum {
+  display: grid;
+  grid-template-columns: minmax(0, 1fr);
+  gap: 1rem;
+  max-width: 96rem;
+  margin: auto;
+  padding: 1rem 1.5rem 3rem;
+}
+
+.museum > header {
+  display: flex;
+  flex-wrap: wrap;
+  align-items: center;
+  justify-content: space-between;
+  gap: 0.5rem 1rem;
+}
+
 .museum > header hgroup { display: flex; flex-flow: row wrap; align-items: baseline; gap: 0 1rem; }
 h1 { font-size: 1.75rem; }
 
@@ -12,7 +38,7 @@ h1 { font-size: 1.75rem; }
   align-items: start;
 }
 
-.stage { grid-area: stage; }
+.stage { grid-area: stage; background: none; }
 .stage .zoomable-frame { border-radius: 12px 12px 0 0; }
 
 /* The zoom buttons would cover a label, so they go in the bar under the picture. */

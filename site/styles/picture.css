@@ -20,7 +20,13 @@
 .floor { fill: var(--floor); }
 .floor-edge { fill: var(--wood); }
 
-.bones { fill: var(--bone); stroke: var(--bone-edge); stroke-width: var(--line, 0.8); stroke-linejoin: round; }
+.bones {
+  fill: var(--bone);
+  stroke: var(--bone-edge);
+  stroke-width: var(--line, 0.8);
+  stroke-linejoin: round;
+}
+
 .bones path { vector-effect: non-scaling-stroke; }
 .bones .far { fill: var(--far-bone); }
 .bones .pelvis { fill: #dcc9a0; }
@@ -56,7 +62,15 @@
 .balance circle { fill: #10262b; stroke: var(--balance); stroke-width: 3; }
 .plumb-line { stroke: var(--balance); stroke-width: 2.5; stroke-dasharray: 7 5; }
 .footprint { fill: var(--balance); }
-.post { fill: none; stroke: #e5533d; stroke-width: 4; stroke-linecap: round; vector-effect: non-scaling-stroke; }
+
+.post {
+  fill: none;
+  stroke: #e5533d;
+  stroke-width: 4;
+  stroke-linecap: round;
+  vector-effect: non-scaling-stroke;
+}
+
 .stripes { stroke: #ffffff22; stroke-width: 14; }
 .ruler path { fill: none; stroke: var(--chalk); stroke-width: 2; }
 

@@ -57,8 +57,11 @@ fn carried_by(index: Int, region: Region, lumps: [Lump]) -> Int {
   }))
 }
 
-// A beam's strength goes by the cube of its thickness.
-fn thickness(bone: Backbone, grams: Int) -> F64 { max(0.19 * F64(grams).cbrt(), bone.length / 5.0) }
+// A beam's strength goes by the cube of its thickness. Neck bones are hollow, so they're wider.
+fn thickness(bone: Backbone, grams: Int) -> F64 {
+  hollowness = if bone.region == :neck { 1.25 } else { 1.0 }
+  max(0.19 * hollowness * F64(grams).cbrt(), bone.length / 4.0)
+}
 
 // A spool, with a blade on top for the muscles. A tail bone has a second blade below.
 fn shape(bone: Backbone, across: F64, depth: F64) -> Outline {
