@@ -36,8 +36,8 @@ pub type Mount {
 }
   claim @grams == weight_of(lumps_of(@design, @pose))
   claim @balance == balance_in(@design, @pose)
-  // It stands on two legs only with its balance point over its hind feet.
-  claim if @stance is :two_legs { @hind_feet.heel() <= @balance <= @hind_feet.toe() }
+  // It stands on two legs only with its balance point over the very middle of its hind feet.
+  claim if @stance is :two_legs { @balance == @hind_feet.middle }
   // Nor does it topple from four: there's a foot or a post on each side of the balance point.
   claim if @stance is :four_legs(fours) {
     (@hind_feet.heel() <= @balance or (fours.prop is some(behind) and behind <= @balance))
