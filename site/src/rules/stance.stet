@@ -176,9 +176,11 @@ fn on_four_legs(design: Design, gap: Int) -> Mount {
   }
 }
 
-// A beast that squats has to put its hind feet forward, or its knees would hit the floor.
+// A beast that squats has to put its hind feet forward, or its knees would hit the floor. They
+// stop short of the front feet, even under the shortest body.
 fn rearmost_step(design: Design, pose: Pose) -> Int {
-  to_mm(0.4 * F64(design.hind_leg_length) - 0.5 * pose.hip_height)
+  shoulder = shoulder_socket(design, pose, lay_out(design, pose))
+  to_mm(min(0.4 * F64(design.hind_leg_length) - 0.5 * pose.hip_height, shoulder.x - 2.0))
 }
 
 // On all fours, the front feet go under the shoulders, and never behind the hind feet.

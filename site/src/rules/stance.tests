@@ -34,3 +34,19 @@ test "every design can be mounted" (design: Design) {
   expect beast.grams > 0 and beast.pose.hip_height > 0.0
   if beast.stance is :four_legs(fours) { expect fours.front_feet.middle > beast.hind_feet.middle }
 }
+
+test "a tiny body that squats on huge legs keeps its front feet in front" {
+  beast = mount(Design {
+    skull_length: 30,
+    back_bones: 9,
+    back_bone_length: 10,
+    hip_bones: 3,
+    rib_length: 40,
+    tail_bones: 60,
+    tail_bone_length: 29,
+    hind_leg_length: 346,
+    front_leg_length: 50,
+  })
+
+  expect beast.stance is :four_legs(fours) and fours.front_feet.middle > beast.hind_feet.middle
+}
