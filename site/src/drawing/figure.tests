@@ -74,3 +74,17 @@ test "a new beast can be drawn in the last one's posture" (old_design: Design, d
   expect figure.extremes().all(point => point.x.is_finite() and point.y.is_finite())
   expect is_on_the_floor(figure.hind.near)
 }
+
+// The last bone is the upper one, and these two of its points face each other across the shaft.
+fn shaft_width(leg: DrawnLeg) -> F64 {
+  bone = leg.bones().reversed()[0]
+  (bone[2] - bone[bone.size - 3]).length()
+}
+
+test "each leg is drawn as thick as its load calls for" (design: Design) {
+  beast = mount(design)
+  for drawn in Figure(beast).legs() {
+    legs = if drawn.leg.pair == :hind { beast.hind_legs } else { beast.front_legs }
+    expect shaft_width(drawn).is_near(F64(legs.thickness) / 10.0, 1e-6)
+  }
+}

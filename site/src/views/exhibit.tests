@@ -42,6 +42,17 @@ test "on two legs, the plumb line falls on the hind feet as they're drawn" {
   expect toes.any(it => it.x <= plumb <= it.x + it.width)
 }
 
+test "on four legs, the plumb line falls between the two footprints, as its label says" {
+  tab = open_tab("/")
+  expect detail(tab, "Balance point") == "over the hind feet"
+  stretch_the_neck(tab)
+  wait(1s)
+  mark = tab.bounding_box(css(".balance circle"))
+  feet = tab.bounding_boxes(css(".footprint"))
+  expect feet[0].x + feet[0].width < mark.x + mark.width / 2.0 < feet[1].x
+  expect detail(tab, "Balance point") == "between the feet"
+}
+
 test "the visitor, the ruler and the skeleton are at one scale" {
   tab = open_tab("/")
   meter = tab.bounding_box(css(".ruler path")).width

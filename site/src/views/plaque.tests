@@ -18,6 +18,9 @@ test "the plaque follows the beast from two legs to four" {
     == ["Dolichovenator quadrupes", "Stands on four legs"]
   expect tab.texts(css(".plaque dd")) == ["15.7 m", "3.8 m", "65", "7,495 kg"]
   expect tab.texts(css(".load")) == ["Hind legs carry 2,609 kg", "Front legs carry 4,886 kg"]
+  full = tab.bounding_boxes(css(".bar"))[0].width
+  expect tab.bounding_boxes(css(".bar > span")).map(it => (100.0 * it.width / full).round())
+    == [34.0, 65.0]
 }
 
 test "the plaque's advice works" {
