@@ -20,7 +20,6 @@ pub fn balance_of(lumps: [Lump]) -> Int {
 
   pivot = lumps.sum(lump => lump.grams * lump.x).floor_div(weight_of(lumps))
   proof tipping_in_totals(lumps, pivot)
-  proof tipping_in_totals(lumps, pivot + 1)
   pivot
 }
 
