@@ -74,8 +74,8 @@
 .stripes { stroke: #ffffff22; stroke-width: 14; }
 .ruler path { fill: none; stroke: var(--chalk); stroke-width: 2; }
 
-@media screen and (width < 36rem) {
-  .exhibit { --line: 0.4; }
+@media screen and (width < 68rem) {
+  .exhibit { --line: 0.5; }
   .caption .title { font-size: 26px; }
   .caption .detail, .ruler text { font-size: 22px; }
 }

@@ -1,7 +1,7 @@
 .plaque {
   grid-area: plaque;
   display: grid;
-  grid-template-columns: repeat(auto-fit, minmax(min(20rem, 100%), 1fr));
+  grid-template-columns: repeat(auto-fit, minmax(min(16.5rem, 100%), 1fr));
   gap: 1rem 2rem;
   margin-top: 0.75rem;
   padding: 1rem 1.4rem;
