@@ -5,11 +5,13 @@ import ./stance { Mount }
 
 const visitor_grams = 35_000
 
+pub fn whole_kilograms(grams: Int) -> Int { (grams + 500) / 1000 }
+
 pub fn kilograms(grams: Int) -> Text {
   if grams < 9950 {
     "{(F64(grams) / 1000.0).to_fixed(1)} kg"
   } else {
-    "{((grams + 500) / 1000).with_commas()} kg"
+    "{whole_kilograms(grams).with_commas()} kg"
   }
 }
 

@@ -2,12 +2,16 @@
 import ../drawing/camera { Extent }
 import ../drawing/figure { Figure }
 import ../hall
-import ../rules/stance { Legs, Mount }
+import ../rules/stance { Mount }
 import ../rules/words
 
 pub view Plaque(mount: Mount) {
   live species = words.species(mount)
   live extent = Extent(Figure(mount))
+
+  // The hind legs get what's left after rounding, so that the two loads add up to the weight.
+  live total_kg = words.whole_kilograms(mount.grams)
+  live front_kg = words.whole_kilograms(mount.front_legs.load)
 
   <section class="plaque" aria-label="About this beast">
     <div>
@@ -27,20 +31,20 @@ pub view Plaque(mount: Mount) {
     <div>
       <h3 aria-live="polite">{words.verdict(mount)}</h3>
       <p class="reason">{words.reason(mount)}</p>
-      <Load label="Hind legs" legs={mount.hind_legs} total={mount.grams}/>
-      <Load label="Front legs" legs={mount.front_legs} total={mount.grams}/>
+      <Load label="Hind legs" kg={@total_kg - @front_kg} total_kg={@total_kg}/>
+      <Load label="Front legs" kg={@front_kg} total_kg={@total_kg}/>
     </div>
   </section>
 }
 
-view Load(label: Str, legs: Legs, total: Int) {
+view Load(label: Str, kg: Int, total_kg: Int) {
   <p class="load">
     <span>
       "{label} carry "
       <b>
-        if legs.load == 0 { "nothing" } else { {words.kilograms(legs.load)} }
+        if kg == 0 { "nothing" } else { "{kg.with_commas()} kg" }
       </b>
     </span>
-    <span class="bar"><span style.width="{100 * legs.load / total}%"></span></span>
+    <span class="bar"><span style.width="{100 * kg / total_kg}%"></span></span>
   </p>
 }

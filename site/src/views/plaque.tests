@@ -46,3 +46,10 @@ test "the height on the plaque is that of the drawing, whatever the skull" {
     expect -0.05 < drawn - written < 0.05 + 0.08
   }
 }
+
+test "the two loads add up to the weight, even when both would round down" {
+  tab = open_tab("/")
+  for step in ["Ideas", "Living tank"] { tab.click(step) }
+  expect tab.texts(css(".plaque dd"))[3] == "3,183 kg"
+  expect tab.texts(css(".load b")) == ["2,127 kg", "1,056 kg"]
+}
