@@ -41,7 +41,12 @@ pub type Mount {
   // Nor does it topple from four: there's a foot or a post on each side of the balance point.
   claim if @stance is :four_legs(fours) {
     (@hind_feet.heel() <= @balance or (fours.prop is some(behind) and behind <= @balance))
-      and (@balance <= fours.front_feet.toe() or (fours.prop is some(ahead) and @balance <= ahead))
+      and (@balance <= max(@hind_feet.toe(), fours.front_feet.toe())
+        or (fours.prop is some(ahead) and @balance <= ahead))
+  }
+  // A beast that its own feet can hold up gets no post.
+  claim if @stance is :four_legs(fours) and fours.prop is not none {
+    @balance < @hind_feet.heel() or @balance > max(@hind_feet.toe(), fours.front_feet.toe())
   }
   claim -reach_behind(@design) <= @hind_feet.middle <= reach_ahead(@design)
   // The legs carry every gram, and arms that are in the air carry none.
@@ -157,7 +162,7 @@ fn on_four_legs(design: Design, gap: Int) -> Mount {
   front_feet = front_feet_for(design, pose, hind_feet)
   prop = if balance < hind_feet.heel() {
     some(min(balance, balance_of(lumps.filter(lump => lump.part is :tail | :tail_tip))))
-  } else if balance > front_feet.toe() {
+  } else if balance > front_feet.toe() and balance > hind_feet.toe() {
     some(max(balance, balance_of(lumps.filter(lump => lump.part is :neck | :skull))))
   } else {
     none

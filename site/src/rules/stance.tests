@@ -50,3 +50,23 @@ test "a tiny body that squats on huge legs keeps its front feet in front" {
 
   expect beast.stance is :four_legs(fours) and fours.front_feet.middle > beast.hind_feet.middle
 }
+
+test "hind toes that reach past the front ones hold a beast up without a post" {
+  beast = mount(Design {
+    skull: :horned,
+    skull_length: 180,
+    neck_bone_length: 8,
+    back_bones: 10,
+    back_bone_length: 10,
+    hip_bones: 6,
+    rib_length: 95,
+    tail_bones: 8,
+    tail_bone_length: 8,
+    hind_leg_length: 400,
+    front_leg_length: 50,
+  })
+
+  :four_legs(fours) = beast.stance else panic("it should be on all fours")
+  expect fours.front_feet.toe() < beast.balance <= beast.hind_feet.toe()
+  expect fours.prop is none
+}
