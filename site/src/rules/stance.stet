@@ -52,6 +52,34 @@ pub type Mount {
   // The legs carry every gram, and arms that are in the air carry none.
   claim @hind_legs.load + @front_legs.load == @grams
   claim if @stance is :two_legs { @front_legs.load == 0 }
+  // Four legs share the weight by the law of the lever, to the gram. If the balance point isn't
+  // between the two pairs, the nearer one takes it all.
+  claim if @stance is :four_legs(fours) {
+    (arm, span) = (@balance - @hind_feet.middle, fours.front_feet.middle - @hind_feet.middle)
+    if arm <= 0 {
+      @front_legs.load == 0
+    } else if arm >= span {
+      @hind_legs.load == 0
+    } else {
+      @front_legs.load * span <= @grams * arm < (@front_legs.load + 1) * span
+    }
+  }
+  // Each pair is sized for its own load and its own length.
+  claim @hind_legs.thickness == thickness_for(@hind_legs.load, 10 * @design.hind_leg_length)
+  claim @front_legs.thickness == thickness_for(@front_legs.load, 10 * @design.front_leg_length)
+
+// Whatever else differs between two beasts, the legs that carry more are at least as thick.
+pub proof fn more_weight_never_thins_a_mounted_leg(a: Mount, b: Mount) {
+  claim if a.design.hind_leg_length == b.design.hind_leg_length
+      and a.hind_legs.load <= b.hind_legs.load {
+    a.hind_legs.thickness <= b.hind_legs.thickness
+  }
+
+  claim if a.design.front_leg_length == b.design.front_leg_length
+      and a.front_legs.load <= b.front_legs.load {
+    a.front_legs.thickness <= b.front_legs.thickness
+  }
+}
 
 // A beast can lean this many steps either way to find its balance.
 const most_lean = 12
