@@ -37,3 +37,13 @@ test "a long tail levels off above the floor" {
   spine = lay_out(Design { tail_bones: 60, tail_bone_length: 30, hind_leg_length: 80 }, poses[1])
   expect spine.all(bone => bone.rear().y > 10.0)
 }
+
+test "lifting the neck raises the head, and lifting the tail raises its tip" {
+  (design, level) = (Design {}, poses[0])
+  (head, tip) = (0, design.backbone_count() - 1)
+  resting = lay_out(design, level)
+  craning = lay_out(design, Pose { ..level, neck_lift: 1.0 })
+  curling = lay_out(design, Pose { ..level, tail_lift: 1.0 })
+  expect craning[head].center.y > resting[head].center.y + 30.0 and craning[tip] == resting[tip]
+  expect curling[tip].center.y > resting[tip].center.y + 300.0 and curling[head] == resting[head]
+}

@@ -1,5 +1,5 @@
 // Chooses two legs or four, and sizes the legs to suit.
-import ./balance { Lump, balance_of, can_carry, front_share, thickness_for, weight_of }
+import ./balance { Lump, balance_of, can_carry, front_share, thickness_for, tipping, weight_of }
 import ./design { Design }
 import ./flesh
 import ./point { to_mm }
@@ -23,6 +23,20 @@ pub type Stance = two_legs | four_legs(AllFours)
 pub type Legs { pub readonly load: Size, pub readonly thickness: Size }
   claim can_carry(@thickness, @load)
 
+// The claims have their own words for a step and for a balance point. Keep these apart from the
+// code's, so that one slip can't change both.
+
+// A step is a quarter of the leg's length forward, or 15% of it back.
+spec fn is_within_a_step(design: Design, millimeters: Int) -> Bool {
+  leg = 10 * design.hind_leg_length
+  -15 * leg <= 100 * millimeters <= 25 * leg
+}
+
+spec fn balances_at(design: Design, pose: Pose, pivot: Int) -> Bool {
+  lumps = flesh.weigh(design, pose, lay_out(design, pose))
+  tipping(lumps, pivot) >= 0 and tipping(lumps, pivot + 1) < 0
+}
+
 // A beast as it stands in the hall. Only this file can make one.
 pub type Mount {
   pub readonly design: Design,
@@ -36,6 +50,7 @@ pub type Mount {
 }
   claim @grams == weight_of(lumps_of(@design, @pose))
   claim @balance == balance_in(@design, @pose)
+  claim balances_at(@design, @pose, @balance)
   // It stands on two legs only with its balance point over the very middle of its hind feet.
   claim if @stance is :two_legs { @balance == @hind_feet.middle }
   // Nor does it topple from four: there's a foot or a post on each side of the balance point.
@@ -48,7 +63,7 @@ pub type Mount {
   claim if @stance is :four_legs(fours) and fours.prop is not none {
     @balance < @hind_feet.heel() or @balance > max(@hind_feet.toe(), fours.front_feet.toe())
   }
-  claim -reach_behind(@design) <= @hind_feet.middle <= reach_ahead(@design)
+  claim is_within_a_step(@design, @hind_feet.middle)
   // The legs carry every gram, and arms that are in the air carry none.
   claim @hind_legs.load + @front_legs.load == @grams
   claim if @stance is :two_legs { @front_legs.load == 0 }
@@ -86,8 +101,13 @@ const most_lean = 12
 
 pub fn mount(design: Design) -> Mount {
   claim result.design == design
-  claim (result.stance is :two_legs)
-    == (any lean in -most_lean..=most_lean { miss(design, leaning(design, lean)) == 0 })
+  claim (result.stance is :two_legs) == (any lean in -12..=12 {
+    is_within_a_step(design, balance_in(design, leaning(design, lean)))
+  })
+
+  claim if result.stance is :two_legs {
+    any lean in -12..=12 { identical(result.pose, leaning(design, lean)) }
+  }
 
   pose = best_two_legged_pose(design)
   gap = miss(design, pose)
@@ -101,9 +121,9 @@ pub fn lumps_of(design: Design, pose: Pose) -> List<Lump> {
 fn balance_in(design: Design, pose: Pose) -> Int { balance_of(lumps_of(design, pose)) }
 
 // The hind feet can step this many millimeters from under the hips.
-pub fn reach_ahead(design: Design) -> Int { design.hind_leg_length * 5 / 2 }
+fn reach_ahead(design: Design) -> Int { design.hind_leg_length * 5 / 2 }
 
-pub fn reach_behind(design: Design) -> Int { design.hind_leg_length * 3 / 2 }
+fn reach_behind(design: Design) -> Int { design.hind_leg_length * 3 / 2 }
 
 // The hind feet go as near to the balance point as they can.
 fn hind_feet_for(design: Design, balance: Int) -> Footing {
@@ -119,6 +139,16 @@ fn miss(design: Design, pose: Pose) -> Int {
 // A positive lean rears up and draws the neck in, which moves the weight back. A negative one
 // stretches the neck out and curls the tail up, which moves it forward.
 fn leaning(design: Design, lean: Int) -> Pose {
+  require -12 <= lean <= 12
+
+  // The back rises from 4° by 2° a step, and the last step the other way curls the tail fully.
+  claim result.tilt.is_near(F64(4 + 2 * max(lean, 0)), 1e-9)
+  claim result.tail_lift.is_near(F64(max(-lean, 0)) / 12.0, 1e-9)
+  claim result.neck_lift.is_near(F64(lean) / 20.0, 1e-9)
+
+  // The hips are never so high that the feet would leave the floor at the end of a step.
+  claim 0.8 * F64(design.hind_leg_length) < result.hip_height < 0.9 * F64(design.hind_leg_length)
+
   effort = F64(lean) / F64(most_lean)
   Pose {
     hip_height: 0.88 * F64(design.hind_leg_length),

@@ -11,6 +11,38 @@ test "a beast leans no further than it has to" {
   expect 4.0 < mount(Design { skull: :horned }).pose.tilt < 28.0
 }
 
+// Its legs are 3 m long, so a step back is 450 mm.
+test "a tail-heavy beast steps back, then curls its tail, and only then goes on all fours" {
+  heavy = Design { tail_bone_length: 26, tail_tip: :mace }
+  stepped = mount(Design { ..heavy, tail_bones: 36 })
+  expect stepped.stance is :two_legs and stepped.pose.tail_lift == 0.0
+  expect stepped.hind_feet.middle == -416
+
+  curling = mount(Design { ..heavy, tail_bones: 37 })
+  expect curling.stance is :two_legs and curling.pose.tail_lift == 7.0 / 12.0
+  expect balance_in(curling.design, leaning(curling.design, -6)) < -450
+
+  curled = mount(Design { ..heavy, tail_bones: 39 })
+  expect curled.stance is :two_legs and curled.pose.tail_lift == 1.0
+  expect curled.hind_feet.middle == -450
+
+  expect mount(Design { ..heavy, tail_bones: 40 }).stance is :four_legs(fours) and fours.miss == -47
+}
+
+// Here a step forward is 750 mm.
+test "a beast that rears right up, and misses by two millimeters, goes on all fours" {
+  design = Design { neck_bone_length: 40 }
+  expect balance_in(design, Pose { hip_height: 264.0, tilt: 28.0, neck_lift: 0.6 }) == 752
+  expect mount(design).stance is :four_legs(fours) and fours.miss == 2
+}
+
+test "a footing runs a tenth of its leg's length each way" {
+  beast = mount(long_neck)
+  :four_legs(fours) = beast.stance else panic("it should be on all fours")
+  expect (beast.hind_feet.heel(), beast.hind_feet.toe()) == (-300, 300)
+  expect (fours.front_feet.heel(), fours.front_feet.toe()) == (2037 - 110, 2037 + 110)
+}
+
 test "front legs thicken when they're stood on" {
   expect mount(Design {}).front_legs.thickness == 34
   expect mount(long_neck).front_legs.thickness > 100

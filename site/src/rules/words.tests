@@ -21,3 +21,10 @@ test "the reason names the end that's too heavy" {
   expect tail_heavy.contains("too far back") and tail_heavy.contains("tip backward")
   expect reason(mount(Design { skull: :horned })).contains("so it rears up")
 }
+
+test "the reason mentions a lean only if the beast has one" {
+  heavy = Design { tail_bone_length: 26, tail_tip: :mace }
+  expect reason(mount(Design { ..heavy, tail_bones: 37 })).contains("so it curls its tail up")
+  expect reason(mount(Design { ..heavy, tail_bones: 36 }))
+    .starts_with("Its balance point is right over")
+}
