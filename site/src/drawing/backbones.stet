@@ -25,6 +25,7 @@ pub spec fn has_the_right_ribs(drawn: DrawnBackbone) -> Bool {
 
 pub fn draw(design: Design, spine: [Backbone], lumps: [Lump]) -> List<DrawnBackbone> {
   claim result.size == spine.size
+  claim identical(result.map(drawn => drawn.bone), spine)
   claim every region: Region {
     result.count(drawn => drawn.bone.region == region) == spine.count(bone => bone.region == region)
   }

@@ -3,12 +3,12 @@ import ../rules/balance { balance_height_of, balance_of }
 import ../rules/design { Design, Region }
 import ../rules/fittings { Fitting }
 import ../rules/flesh
-import ../rules/point { Point, from_mm }
+import ../rules/point { Point, from_mm, to_mm }
 import ../rules/spine { Pose, hip_socket, lay_out, shoulder_socket }
-import ../rules/stance { Mount }
+import ../rules/stance { Legs, Mount }
 import ./backbones { DrawnBackbone, has_the_right_ribs }
 import ./girdles
-import ./limbs { DrawnLeg, Leg }
+import ./limbs { Bend, DrawnLeg, Leg }
 import ./outline { Outline }
 import ./posture { Posture }
 
@@ -35,10 +35,58 @@ pub type Figure {
   // Each pair of ribs starts at its own bone of the back, and each of those bones has a pair.
   claim every drawn in @backbones { has_the_right_ribs(drawn) }
 
-pub fn Figure.new(mount: Mount) -> Figure { Figure.posed(mount, Posture(mount)) }
+// The leg is bent to put the ball of its foot on the floor at x. That it gets there is only tested.
+spec fn stands_at(drawn: DrawnLeg, x: F64) -> Bool {
+  identical(drawn, drawn.leg.bent(drawn.leg.standing_at(x)))
+}
+
+spec fn is_tucked(drawn: DrawnLeg, droop: F64) -> Bool {
+  identical(drawn, drawn.leg.bent(drawn.leg.tucked(droop)))
+}
+
+spec fn has_bones_of(pair: LegPair, legs: Legs, length: Int) -> Bool {
+  identical(pair.far.leg, pair.near.leg)
+    and identical(pair.near.leg.thickness, from_mm(legs.thickness))
+    and identical(pair.near.leg.length, F64(length))
+}
+
+// The beast at rest. Its claims carry the mount's rules over to what's drawn.
+pub fn Figure.new(mount: Mount) -> Figure {
+  claim result.design == mount.design
+
+  // The backbones lie where they were weighed, and the mark is at the mount's balance point.
+  claim identical(result.backbones.map(drawn => drawn.bone), lay_out(mount.design, mount.pose))
+  claim identical(result.balance.x, from_mm(mount.balance))
+  claim identical(result.hind.near.leg.socket, Point(0.0, mount.pose.hip_height))
+  claim stands_at(result.hind.near, from_mm(mount.hind_feet.middle))
+
+  // On two legs, the arms are raised and the near foot is right under the mark.
+  claim if mount.stance is :two_legs {
+    is_tucked(result.front.near, 1.0)
+      and is_tucked(result.front.far, 0.6)
+      and stands_at(result.hind.near, result.balance.x)
+  }
+
+  // On four, there's a hand on each side of the middle of the front footing.
+  claim if mount.stance is :four_legs(fours) {
+    arm = result.front.near.leg
+    to_mm(arm.socket.x) == fours.front_feet.middle
+      and stands_at(result.front.near, arm.socket.x - 0.12 * arm.length)
+      and stands_at(result.front.far, arm.socket.x + 0.06 * arm.length)
+  }
+
+  Figure.posed(mount, Posture(mount))
+}
 
 pub fn Figure.posed(mount: Mount, moment: Posture) -> Figure {
   claim result.design == mount.design
+  claim has_bones_of(result.hind, mount.hind_legs, mount.design.hind_leg_length)
+  claim has_bones_of(result.front, mount.front_legs, mount.design.front_leg_length)
+  claim if mount.stance is :four_legs(fours) and fours.prop is some(x) {
+    identical(result.post, some(from_mm(x)))
+  } else {
+    result.post is none
+  }
 
   posture = moment.on_legs_of(F64(mount.design.hind_leg_length))
   (design, pose) = (mount.design, posture.pose)
@@ -119,7 +167,14 @@ fn front_legs(mount: Mount, socket: Point, down: F64) -> LegPair {
   (near, far) =
     (leg.standing_at(socket.x - 0.12 * length), leg.standing_at(socket.x + 0.06 * length))
   LegPair {
-    near: leg.bent(leg.tucked(1.0) * (1.0 - down) + near * down),
-    far: leg.bent(leg.tucked(0.6) * (1.0 - down) + far * down),
+    near: leg.bent(lowered(leg.tucked(1.0), near, down)),
+    far: leg.bent(lowered(leg.tucked(0.6), far, down)),
   }
+}
+
+// An arm at either end of its move owes nothing to the other end.
+fn lowered(tucked: Bend, standing: Bend, down: F64) -> Bend {
+  if down == 0.0 { return tucked }
+  if down == 1.0 { return standing }
+  tucked * (1.0 - down) + standing * down
 }

@@ -12,12 +12,14 @@ fn expect_a_sound_figure(design: Design) {
   expect figure.extremes().all(point => point.y > 0.0)
   expect is_on_the_floor(figure.hind.near) and is_on_the_floor(figure.hind.far)
   expect figure.balance.x == from_mm(beast.balance)
+  expect figure.hind.near.ball.x.is_near(F64(beast.hind_feet.middle) / 10.0, 1e-6)
   for arm in [figure.front.near, figure.front.far] {
     expect is_on_the_floor(arm) == (beast.stance is :four_legs(_))
   }
 
   if beast.stance is :four_legs(fours) {
     expect figure.front.near.ball.x < from_mm(fours.front_feet.middle) < figure.front.far.ball.x
+    expect fours.front_feet.middle > beast.hind_feet.middle
   } else {
     toe = figure.hind.near.ball.x + 0.17 * F64(design.hind_leg_length)
     expect figure.hind.far.ball.x < figure.balance.x < toe

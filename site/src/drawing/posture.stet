@@ -22,6 +22,8 @@ pub fn Posture.new(mount: Mount) -> Posture {
 
 // Bones change at once while the posture catches up, so this keeps the hind feet on the floor.
 pub fn Posture.on_legs_of(self, leg_length: F64) -> Posture {
+  if leg_length == @leg_length { return self }
+
   growth = leg_length / @leg_length
   Posture {
     ..self,

@@ -28,3 +28,4 @@ pub fn from_mm(millimeters: Int) -> F64 { F64(millimeters) / 10.0 }
 
 expect (Point(3.0, 4.0).turned(90.0) - Point(-4.0, 3.0)).length() < 1e-9
 expect to_mm(-1.26) == -13
+expect from_mm(-13) == -1.3

@@ -63,7 +63,11 @@ pub type Mount {
   claim if @stance is :four_legs(fours) and fours.prop is not none {
     @balance < @hind_feet.heel() or @balance > max(@hind_feet.toe(), fours.front_feet.toe())
   }
+  // The hind feet are within a step of the hips, and any front feet are under the shoulders.
   claim is_within_a_step(@design, @hind_feet.middle)
+  claim if @stance is :four_legs(fours) {
+    fours.front_feet.middle == to_mm(shoulder_socket(@design, @pose, lay_out(@design, @pose)).x)
+  }
   // The legs carry every gram, and arms that are in the air carry none.
   claim @hind_legs.load + @front_legs.load == @grams
   claim if @stance is :two_legs { @front_legs.load == 0 }
@@ -217,7 +221,7 @@ fn on_four_legs(design: Design, gap: Int) -> Mount {
   grams = weight_of(lumps)
   balance = balance_of(lumps)
   hind_feet = hind_feet_for(design, max(min(balance, 0), rearmost_step(design, pose)))
-  front_feet = front_feet_for(design, pose, hind_feet)
+  front_feet = front_feet_for(design, pose)
   prop = if balance < hind_feet.heel() {
     some(min(balance, balance_of(lumps.filter(lump => lump.part is :tail | :tail_tip))))
   } else if balance > front_feet.toe() and balance > hind_feet.toe() {
@@ -246,10 +250,10 @@ fn rearmost_step(design: Design, pose: Pose) -> Int {
   to_mm(min(0.4 * F64(design.hind_leg_length) - 0.5 * pose.hip_height, shoulder.x - 2.0))
 }
 
-// On all fours, the front feet go under the shoulders, and never behind the hind feet.
-fn front_feet_for(design: Design, pose: Pose, hind_feet: Footing) -> Footing {
+// On all fours, the front feet go under the shoulders.
+fn front_feet_for(design: Design, pose: Pose) -> Footing {
   shoulder = shoulder_socket(design, pose, lay_out(design, pose))
-  Footing { middle: max(to_mm(shoulder.x), hind_feet.heel()), half_length: design.front_leg_length }
+  Footing { middle: to_mm(shoulder.x), half_length: design.front_leg_length }
 }
 
 fn legs_for(load: Size, centimeters: Size) -> Legs {
