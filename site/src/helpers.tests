@@ -1,4 +1,14 @@
-import test_tabs { BrowserTab }
+import json
+import test_tabs { BrowserTab, open_blank_tab }
+import ./rules/design { Design }
+
+// Opens the page as a child would find it who had left this beast on the bench.
+pub fn open_with(design: Design) -> BrowserTab {
+  tab = open_blank_tab()
+  tab.store(:local, "bench", json.encode(design))
+  tab.visit("/")
+  tab
+}
 
 // This is enough to tip the first beast onto four legs.
 pub fn stretch_the_neck(tab: BrowserTab) {

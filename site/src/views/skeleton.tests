@@ -1,0 +1,67 @@
+// These read the painted paths, and not the values that they were painted from.
+import test_tabs { BrowserTab, css, open_tab, wait }
+import ../helpers { open_with, stretch_the_neck }
+import ../rules/design { Design }
+import ../rules/point { Point }
+
+with test_tabs
+
+// The places that a path passes through, starting where the pen goes down.
+fn places_on(tab: BrowserTab, selector: Str) -> List<Point> {
+  text = tab.attribute(css(selector), "d") else panic("{selector} has no path")
+  text.replace("M", "").replace("Z", "").split('Q').list().map(curve => {
+    [y, x, ..] = curve.words().list().filter_map(it => it.to_float()).reversed()
+      else panic("a curve has no end")
+    Point(x, y)
+  })
+}
+
+// A ray from inside a closed ring crosses it an odd number of times.
+fn is_inside(point: Point, ring: [Point]) -> Bool {
+  var crossings = 0
+  for i in 1..ring.size {
+    (a, b) = (ring[i - 1], ring[i])
+    if (a.y > point.y) == (b.y > point.y) { continue }
+    if point.x < a.x + (b.x - a.x) * (point.y - a.y) / (b.y - a.y) { crossings += 1 }
+  }
+
+  crossings % 2 == 1
+}
+
+fn expect_each_rib_on_its_own_backbone(tab: BrowserTab, picture: Str, pairs: Size) {
+  expect tab.count(css("{picture} .rib")) == 2 * pairs
+  groups = List.filled_by(pairs, i => "{picture} .in-neck" + " + .in-back".repeat(i + 1))
+  rings = groups.map(group => places_on(tab, "{group} > .vertebra"))
+  for own, group in groups {
+    for rib in [".rib.far", ".rib:not(.far)"] {
+      start = places_on(tab, "{group} > {rib}")[0]
+      for i, ring in rings { expect is_inside(start, ring) == (i == own) }
+    }
+  }
+}
+
+test "any design is painted with its backbones, and each rib starts in its own" (design: Design) {
+  set_time_limit(120s)
+  tab = open_with(design)
+  expect ["neck", "back", "hips", "tail"].map(
+    name => tab.count(css(".exhibit .in-{name} > .vertebra"))
+  ) == [design.neck_bones, design.back_bones, design.hip_bones, design.tail_bones]
+  expect_each_rib_on_its_own_backbone(tab, ".exhibit", design.back_bones)
+}
+
+test "the ribs stay on their backbones partway through a move, and in the hall" {
+  tab = open_tab("/")
+  stretch_the_neck(tab)
+  wait(70ms)
+  expect_each_rib_on_its_own_backbone(tab, ".exhibit", 12)
+  tab.click("Add to my hall")
+  expect_each_rib_on_its_own_backbone(tab, ".gallery", 12)
+}
+
+test "every backbone is painted in a place of its own, from the head to the tail" {
+  boxes = open_tab("/").bounding_boxes(css(".exhibit .vertebra"))
+  expect boxes.size == 60 and boxes.all(box => box.width > 2.0 and box.height > 2.0)
+  for i in 1..boxes.size {
+    expect boxes[i].x + boxes[i].width < boxes[i - 1].x + boxes[i - 1].width
+  }
+}
