@@ -82,6 +82,14 @@ pub fn verdict(mount: Mount) -> Str {
 }
 
 pub fn balance_place(mount: Mount) -> Str {
+  spec is_on_hind_feet =
+    (mount.balance - mount.hind_feet.middle).abs() <= mount.hind_feet.half_length
+  claim (result == "over the hind feet") == is_on_hind_feet
+
+  // The label and the post never disagree about whether the beast would tip.
+  claim (result == "behind the feet" or result == "past the feet")
+    == (mount.stance is :four_legs(fours) and fours.prop is not none)
+
   if mount.balance < mount.hind_feet.heel() { return "behind the feet" }
   if mount.balance > mount.hind_feet.toe() and mount.stance is :four_legs(fours) {
     if mount.balance < fours.front_feet.heel() { return "between the feet" }

@@ -1,5 +1,6 @@
-import test_tabs { BrowserTab, css, open_tab, wait }
-import ../helpers { stretch_the_neck }
+import test_tabs { BoundingBox, BrowserTab, css, open_tab, wait }
+import ../helpers { open_with, stretch_the_neck }
+import ../rules/design { Design }
 
 with test_tabs
 
@@ -53,6 +54,51 @@ test "on four legs, the plumb line falls between the two footprints, as its labe
   expect detail(tab, "Balance point") == "between the feet"
 }
 
+fn middle(box: BoundingBox) -> F64 { box.x + box.width / 2.0 }
+
+fn plumb_line(tab: BrowserTab) -> F64 { middle(tab.bounding_box(css(".balance circle"))) }
+
+test "a plumb line that falls on the front footprint is labeled so, and needs no post" {
+  tab = open_with(Design { neck_bones: 20, neck_bone_length: 44 })
+  hands = tab.bounding_boxes(css(".footprint"))[1]
+  expect hands.x < plumb_line(tab) < hands.x + hands.width
+  expect detail(tab, "Balance point") == "over the front feet" and tab.count(css(".post")) == 0
+}
+
+test "a plumb line behind the feet is labeled so, and a post runs from the floor to the tail" {
+  tab = open_with(Design { tail_bones: 60, tail_bone_length: 30, tail_tip: :mace })
+  feet = tab.bounding_boxes(css(".footprint"))[0]
+  post = tab.bounding_box(css(".post"))
+  expect middle(post) < plumb_line(tab) < feet.x
+  expect detail(tab, "Balance point") == "behind the feet"
+  expect (post.y + post.height).is_near(feet.y, 3.0)
+  expect holds_up(tab, post, ".in-tail")
+}
+
+fn holds_up(tab: BrowserTab, post: BoundingBox, region: Str) -> Bool {
+  tab.bounding_boxes(css(".exhibit {region} > .vertebra")).any(bone => {
+    bone.x <= middle(post) <= bone.x + bone.width and bone.y <= post.y <= bone.y + bone.height
+  })
+}
+
+test "the hands are in the air on two legs, and every foot is on its footprint on four" {
+  tab = open_tab("/")
+  ground = tab.bounding_box(css(".footprint")).y
+  arms = tab.bounding_boxes(css(".exhibit .leg-front"))
+  expect arms.size == 2 and arms.all(arm => arm.y + arm.height < ground - 50.0)
+
+  stretch_the_neck(tab)
+  wait(1s)
+  footprints = tab.bounding_boxes(css(".footprint"))
+  for i, pair in ["hind", "front"] {
+    just_above = BoundingBox { ..footprints[i], y: footprints[i].y - 3.0 }
+    for side in ["near", "far"] {
+      bones = tab.bounding_boxes(css(".exhibit .{side} .leg-{pair} path"))
+      expect bones.any(bone => bone.overlaps(just_above))
+    }
+  }
+}
+
 test "the visitor, the ruler and the skeleton are at one scale" {
   tab = open_tab("/")
   meter = tab.bounding_box(css(".ruler path")).width
@@ -70,6 +116,7 @@ test "a post appears only under a beast that needs one" {
   wait(1s)
   expect tab.bounding_box(css(".post")).x > tab.bounding_box(css(".balance circle")).x
   expect detail(tab, "Balance point") == "past the feet"
+  expect holds_up(tab, tab.bounding_box(css(".post")), ".in-neck")
 }
 
 fn arm_bone(tab: BrowserTab) -> Text? {
