@@ -72,3 +72,25 @@ test "a beast that needs a post has one in the hall too" {
   keep_as(tab, "Tippy")
   expect tab.count(css(".gallery .post")) == 1
 }
+
+test "a beast that's put back after the storage was cleared doesn't take a newcomer's id" {
+  tab = open_with_two_beasts()
+  tab.click("Remove Chomper")
+  tab.store(:local, "hall", none)
+  keep_as(tab, "Newcomer")
+  tab.click("Put it back")
+  expect names(tab).sorted() == ["Chomper", "Newcomer"]
+  tab.click("Remove Chomper")
+  expect names(tab) == ["Newcomer"]
+}
+
+test "two removals can be waiting at once, and each puts back its own beast" {
+  (first, second) = (open_with_two_beasts(), open_tab("/"))
+  first.click("Remove Noodle")
+  second.click("Remove Chomper")
+  first.click("Put it back")
+  expect names(first) == ["Noodle"]
+  second.click("Put it back")
+  wait(1s)
+  expect names(first) == ["Noodle", "Chomper"] and names(second) == names(first)
+}

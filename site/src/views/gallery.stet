@@ -3,7 +3,8 @@ import icons { Icon }
 import ../bench
 import ../drawing/camera { Extent, visitor_height }
 import ../drawing/figure { Figure }
-import ../hall { Resident }
+import ../hall
+import ../rules/roster { Resident }
 import ../rules/stance
 import ../rules/words
 import ./scenery { Visitor }

@@ -1,0 +1,101 @@
+// Who lives in the child's hall, and how they come and go.
+import json { Json }
+import ./design { Design }
+
+pub data Resident { key id: Int, name: Text, design: Design }
+pub Resident is Json
+
+pub type Hall { pub readonly residents: List<Resident> = [], next_id: Int = 1 }
+  // The newest come first, so no id is used twice. Nor is any beast there twice.
+  claim every later in 0..@residents.size {
+    every earlier in 0..later {
+      @residents[earlier].id > @residents[later].id
+        and @residents[earlier].design != @residents[later].design
+    }
+  }
+  claim every resident in @residents { resident.id < @next_id }
+
+pub fn Hall.new() -> Hall { Hall {} }
+
+// A beast that's already there just takes the new name.
+pub fn Hall.add(edit self, name: Str, design: Design) {
+  spec before = old @residents
+  claim if before.all(it => it.design != design) {
+    @residents.size == before.size + 1
+      and @residents[0].name == name
+      and @residents[0].design == design
+      and @residents[1..] == before
+  } else {
+    @residents.size == before.size and every i, was in before {
+      @residents[i].id == was.id
+        and @residents[i].design == was.design
+        and if was.design == design {
+          @residents[i].name == name
+        } else {
+          @residents[i].name == was.name
+        }
+    }
+  }
+
+  if @residents.find_where(it => it.design == design) is some(at) {
+    @residents[at].name = name
+  } else {
+    @residents.insert(0, Resident { id: @next_id, name, design })
+    @next_id += 1
+  }
+}
+
+pub fn Hall.remove(edit self, id: Int) {
+  claim @residents == (old @residents).filter(it => it.id != id)
+  claim @residents.size >= (old @residents).size - 1
+
+  // The id isn't given out again, so the beast can come back to its place.
+  claim @next_id == old @next_id
+
+  @residents.retain(it => it.id != id)
+}
+
+// The beast goes back to its old place, unless it has been added again since. If the browser's
+// storage was cleared meanwhile, a newcomer may have its id, and then it gets a new one.
+pub fn Hall.put_back(edit self, resident: Resident) {
+  spec before = old @residents
+  spec is_missing = before.all(it => it.design != resident.design)
+  claim if not is_missing { identical(self, old self) }
+  claim if is_missing {
+    any at, back in @residents {
+      back.name == resident.name
+        and back.design == resident.design
+        and (back.id == resident.id) == before.all(it => it.id != resident.id)
+        and @residents[..at] + @residents[at + 1..] == before
+    }
+  }
+
+  if @residents.any(it => it.design == resident.design) { return }
+  id = if @residents.any(it => it.id == resident.id) { @next_id } else { resident.id }
+  place = @residents.find_where(it => it.id < id) else @residents.size
+  @residents.insert(place, Resident { ..resident, id })
+  @next_id = max(@next_id, id + 1)
+}
+
+data SavedHall { residents: List<Resident> = [], next_id: Int = 1 }
+pub SavedHall is Json
+
+pub Hall is Json
+
+// An earlier version could save two beasts under one id. Such a hall is mended as it's read, since
+// refusing it would lose every beast.
+pub Hall is StandIn {
+  fn stand_in(self) -> SavedHall { SavedHall { residents: @residents, next_id: @next_id } }
+
+  fn from_stand_in(take saved: SavedHall) -> Hall? {
+    var hall = Hall { next_id: usable(saved.next_id) }
+    for resident in saved.residents {
+      hall.put_back(Resident { ..resident, id: usable(resident.id) })
+    }
+
+    hall
+  }
+}
+
+// An id that was typed in by hand could leave no room to count on from.
+fn usable(id: Int) -> Int { Size.of(id) else 0 }

@@ -1,0 +1,81 @@
+// With only four beasts, random steps often meet the same one.
+type Beast = Int where 4 <= it <= 7
+type Step = add(Beast, name: Text) | remove(Beast) | put_back(Beast) | reload
+
+fn signs(hall: Hall) -> List<(Text, Int)> {
+  hall.residents.map(it => (it.name, Int(it.design.neck_bones)))
+}
+
+// The model has no ids. Each arrival gets a bay, which stands empty while its beast is away.
+data Bay { name: Text, beast: Int, is_filled: Bool = true }
+
+test "a hall agrees with a row of bays" (steps: List<Step>) {
+  var hall = Hall(), bays = List<Bay>(), away = Map<Int, (Resident, Int)>()
+  for step in steps {
+    match step {
+      :add(beast, name) => {
+        hall.add(name, Design { neck_bones: beast })
+        match bays.find_where(it => it.is_filled and it.beast == beast) {
+          some(at) => bays[at].name = name
+          none => bays.push(Bay { name, beast })
+        }
+      }
+      :remove(beast) => if bays.find_where(it => it.is_filled and it.beast == beast) is some(at) {
+        resident =
+          hall.residents.first_where(it => it.design.neck_bones == beast) else panic("it's missing")
+        away[beast] = (resident, at)
+        hall.remove(resident.id)
+        bays[at].is_filled = false
+      }
+      :put_back(beast) => if away.get(beast) is some((resident, at)) {
+        hall.put_back(resident)
+        if not bays.any(it => it.is_filled and it.beast == beast) { bays[at].is_filled = true }
+      }
+      :reload => {
+        read = json.try_decode<Hall>(json.encode(hall))
+        expect read == hall
+      }
+    }
+
+    expect signs(hall) == bays.reversed().filter(it => it.is_filled).map(it => (it.name, it.beast))
+  }
+}
+
+// This is the form in which the first version saved its hall.
+fn read_hall(newer_id: Int, older_id: Int, next_id: Int) -> Hall? {
+  json.try_decode<Hall>(
+    `{"residents":[{"id":`
+      + "{newer_id}"
+      + `,"name":"Noodle","design":{"neck_bones":14}},{"id":`
+      + "{older_id}"
+      + `,"name":"Chomper","design":{"neck_bones":9}}],"next_id":`
+      + "{next_id}}"
+  )
+}
+
+test "a hall that the first version saved is read as it was, and written in the same form" {
+  noodle = Resident { id: 5, name: "Noodle", design: Design { neck_bones: 14 } }
+  chomper = Resident { id: 2, name: "Chomper", design: Design {} }
+  hall = Hall { residents: [noodle, chomper], next_id: 8 }
+  expect read_hall(5, 2, 8) == hall
+  written = json.encode(hall)
+  expect written.starts_with(`{"residents":[{"id":5,"name":"Noodle","design":{`)
+  expect written.ends_with(`}}],"next_id":8}`)
+}
+
+test "two beasts that were saved under one id are both kept, and can be told apart" {
+  var hall = read_hall(1, 1, 2) else panic("it wasn't read")
+  expect signs(hall) == [("Chomper", 9), ("Noodle", 14)]
+  hall.remove(1)
+  expect signs(hall) == [("Chomper", 9)]
+}
+
+test "whatever ids were saved, no beast is lost, and another can be added" (
+  a: Int,
+  b: Int,
+  next: Int,
+) {
+  var hall = read_hall(a, b, next) else panic("it wasn't read")
+  hall.add("Stumpy", Design { neck_bones: 4 })
+  expect signs(hall).sorted() == [("Chomper", 9), ("Noodle", 14), ("Stumpy", 4)]
+}
