@@ -3,7 +3,7 @@ import ../rules/balance { balance_height_of, balance_of }
 import ../rules/design { Design, Region }
 import ../rules/fittings { Fitting }
 import ../rules/flesh
-import ../rules/point { Point, from_mm, to_mm }
+import ../rules/point { Point, absurd_measure, from_mm, to_mm }
 import ../rules/spine { Pose, hip_socket, lay_out, shoulder_socket }
 import ../rules/stance { Legs, Mount }
 import ./backbones { DrawnBackbone, has_the_right_ribs }
@@ -79,6 +79,7 @@ pub fn Figure.new(mount: Mount) -> Figure {
 }
 
 pub fn Figure.posed(mount: Mount, moment: Posture) -> Figure {
+  claim never panics except [absurd_measure]
   claim result.design == mount.design
   claim has_bones_of(result.hind, mount.hind_legs, mount.design.hind_leg_length)
   claim has_bones_of(result.front, mount.front_legs, mount.design.front_leg_length)

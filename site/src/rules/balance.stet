@@ -1,12 +1,25 @@
 // Weights, levers and the strength of a bone, in whole grams and millimeters.
+import ./point { Millimeters }
 
 pub type Part = skull | neck | trunk | tail | limbs | armor | tail_tip
 
+// No piece of a beast weighs even 10 tons. This allows a thousand.
+pub type Grams = Int where 0 <= it <= 1_000_000_000
+
 // A piece of the animal, with its weight gathered at one place. It hangs from the backbone that has
 // this index.
-pub data Lump { part: Part, backbone: Int, grams: Size, x: Int, y: Int }
+pub data Lump { part: Part, backbone: Int, grams: Grams, x: Millimeters, y: Millimeters }
 
-pub fn weight_of(lumps: [Lump]) -> Int { lumps.sum(lump => lump.grams) }
+// A beast has under 150 lumps. Up to this many, their sums can't overflow.
+pub const most_lumps = 1000
+
+pub fn weight_of(lumps: [Lump]) -> Int {
+  require lumps.size <= most_lumps
+  claim never panics
+  claim 0 <= result <= most_lumps * 1_000_000_000
+
+  lumps.sum(lump => lump.grams)
+}
 
 // How hard the lumps would tip forward, on a see-saw with this pivot.
 pub spec fn tipping(lumps: [Lump], pivot: Int) -> Int {
@@ -14,8 +27,9 @@ pub spec fn tipping(lumps: [Lump], pivot: Int) -> Int {
 }
 
 // Where a see-saw's pivot would have to go, to the millimeter.
-pub fn balance_of(lumps: [Lump]) -> Int {
-  require weight_of(lumps) > 0
+pub fn balance_of(lumps: [Lump]) -> Millimeters {
+  require lumps.size <= most_lumps, weight_of(lumps) > 0
+  claim never panics
   claim tipping(lumps, result) >= 0 and tipping(lumps, result + 1) < 0
 
   pivot = lumps.sum(lump => lump.grams * lump.x).floor_div(weight_of(lumps))
@@ -31,13 +45,21 @@ proof fn tipping_in_totals(lumps: [Lump], pivot: Int) {
 }
 
 pub fn balance_height_of(lumps: [Lump]) -> Int {
-  require weight_of(lumps) > 0
+  require lumps.size <= most_lumps, weight_of(lumps) > 0
+  claim never panics
 
   lumps.sum(lump => lump.grams * lump.y).floor_div(weight_of(lumps))
 }
 
 // The weight on the front feet of an animal that stands on all fours.
-pub fn front_share(grams: Size, balance: Int, hind: Int, front: Int) -> Size {
+pub fn front_share(
+  grams: Size,
+  balance: Millimeters,
+  hind: Millimeters,
+  front: Millimeters,
+) -> Size {
+  require grams <= most_lumps * 1_000_000_000
+  claim never panics
   claim result <= grams
   claim if balance <= hind { result == 0 } else if balance >= front { result == grams }
 

@@ -1,9 +1,9 @@
 // Estimates the flesh as paleontologists do, by putting an oval slice of it around each backbone.
-import ./balance { Lump, Part }
+import ./balance { Lump, Part, most_lumps, weight_of }
 import ./design { Design, Region }
 import ./fittings { Fitting }
-import ./point { Point, heading, mix, to_mm }
-import ./spine { Backbone, Pose, hip_socket, shoulder_socket }
+import ./point { Point, absurd_measure, heading, mix, to_mm }
+import ./spine { Backbone, Pose, hip_socket, is_spine_of, shoulder_socket }
 
 // An oval fills this much of the box around it.
 const quarter_pi = 0.7853981633974483
@@ -43,14 +43,33 @@ pub fn haunch(design: Design, leg_length: Int) -> F64 {
   min(0.14 * F64(leg_length) + 0.4 * design.chest_depth(), 0.36 * F64(leg_length))
 }
 
+// The first lumps are a slice of flesh for each of these backbones.
+spec fn has_slices(lumps: [Lump], spine: [Backbone]) -> Bool {
+  spine.size <= lumps.size
+    and every i, bone in spine { lumps[i].part == part_of(bone.region) and lumps[i].grams > 0 }
+}
+
 pub fn weigh(design: Design, pose: Pose, spine: [Backbone]) -> List<Lump> {
-  var lumps = List.filled_by(spine.size, i => slice(design, spine[i], i))
+  proved require is_spine_of(design, spine)
+  claim never panics except [absurd_measure]
+  claim result.size <= most_lumps and weight_of(result) > 0
+  claim any piece in result { piece.part == :neck and piece.grams > 0 }
+  claim any piece in result { piece.part == :tail and piece.grams > 0 }
+
+  var lumps = List<Lump>()
+  for i, bone in spine {
+    invariant lumps.size == i and has_slices(lumps, spine[..i])
+
+    lumps.push(slice(design, bone, i))
+  }
 
   skull = fittings.skull(design, spine)
   lumps.push(fitted(:skull, skull, design.skull.heft, skull.offset(0.4, 0.0)))
   tip = fittings.tail_tip(design, spine)
   lumps.push(fitted(:tail_tip, tip, design.tail_tip.heft, tip.offset(-0.3, 0.0)))
   for piece in fittings.armor(design, spine) {
+    invariant has_slices(lumps, spine)
+
     lumps.push(fitted(:armor, piece, design.armor.heft, piece.offset(0.0, 0.5)))
   }
 
@@ -58,14 +77,21 @@ pub fn weigh(design: Design, pose: Pose, spine: [Backbone]) -> List<Lump> {
   lumps.push(legs(design, design.front_leg_length, shoulder, design.neck_bones))
   first_hip_bone = design.neck_bones + design.back_bones
   lumps.push(legs(design, design.hind_leg_length, hip_socket(pose), first_hip_bone))
+  prove lumps[0].part == :neck and lumps[0].grams > 0
+  prove lumps[spine.size - 1].part == :tail and lumps[spine.size - 1].grams > 0
   lumps
 }
 
 // The backbone runs a quarter of the way down its slice.
 fn slice(design: Design, bone: Backbone, index: Int) -> Lump {
+  claim result.part == part_of(bone.region) and result.grams > 0
+
   depth = depth_at(design, bone)
   volume = quarter_pi * depth * depth * broadness(design, bone.region) * bone.length
-  lump(part_of(bone.region), index, volume * density(bone.region), bone.offset(0.0, -depth / 4.0))
+  center = bone.offset(0.0, -depth / 4.0)
+  piece = lump(part_of(bone.region), index, volume * density(bone.region), center)
+  if piece.grams == 0 { absurd_measure() }
+  piece
 }
 
 fn fitted(part: Part, fitting: Fitting, heft: F64, center: Point) -> Lump {
@@ -80,6 +106,6 @@ fn legs(design: Design, length: Int, socket: Point, backbone: Int) -> Lump {
 }
 
 fn lump(part: Part, backbone: Int, grams: F64, center: Point) -> Lump {
-  whole = grams.round().to_int() else panic("a weight isn't a number")
+  whole = grams.round().to_int(low: 0, high: 1_000_000_000) else absurd_measure()
   Lump { part, backbone, grams: whole, x: to_mm(center.x), y: to_mm(center.y) }
 }

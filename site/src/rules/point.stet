@@ -19,10 +19,16 @@ pub fn Point.toward(self, other: Point, share: F64) -> Point { self + (other - s
 
 pub fn mix(from: F64, to: F64, share: F64) -> F64 { from + (to - from) * share }
 
+// No part of a beast is even 30 meters from its hips. This allows a kilometer.
+pub type Millimeters = Int where -1_000_000 <= it <= 1_000_000
+
 // Balance is worked out in whole millimeters, so that its sums are exact.
-pub fn to_mm(centimeters: F64) -> Int {
-  (centimeters * 10.0).round().to_int() else panic("a length isn't a number")
+pub fn to_mm(centimeters: F64) -> Millimeters {
+  (centimeters * 10.0).round().to_int(low: -1_000_000, high: 1_000_000) else absurd_measure()
 }
+
+// The prover can't follow sines and powers, so this is the one panic that it can't rule out.
+pub fn absurd_measure() -> never { panic("a length or a weight isn't a believable number") }
 
 pub fn from_mm(millimeters: Int) -> F64 { F64(millimeters) / 10.0 }
 

@@ -20,8 +20,26 @@ pub fn Backbone.offset(self, ahead: F64, above: F64) -> Point {
   @center + Point(ahead, above).turned(@angle)
 }
 
+pub spec fn region_at(design: Design, index: Int) -> Region {
+  if index < design.neck_bones { return :neck }
+  if index < design.neck_bones + design.back_bones { return :back }
+  if index < design.neck_bones + design.back_bones + design.hip_bones { return :hips }
+  :tail
+}
+
+// Each bone is in the region that the sliders put it in, and is as long as they say.
+pub spec fn is_spine_of(design: Design, spine: [Backbone]) -> Bool {
+  spine.size == design.neck_bones + design.back_bones + design.hip_bones + design.tail_bones
+    and every i, bone in spine {
+      bone.region == region_at(design, i)
+        and identical(bone.length, F64(design.bone_length(bone.region)))
+    }
+}
+
 // Returns the backbones in order, from the skull to the tip of the tail.
 pub fn lay_out(design: Design, pose: Pose) -> List<Backbone> {
+  claim never panics
+  claim is_spine_of(design, result)
   claim result.size == design.backbone_count()
   claim every region: Region {
     result.count(bone => bone.region == region) == design.bones_in(region)
@@ -39,6 +57,8 @@ pub fn hip_socket(pose: Pose) -> Point { Point(0.0, pose.hip_height) }
 
 // Short front legs are set low on the chest, so that they still hold it off the floor.
 pub fn shoulder_socket(design: Design, pose: Pose, spine: [Backbone]) -> Point {
+  require design.neck_bones < spine.size
+
   depth = design.chest_depth()
   drop = max(0.6 * depth, 1.05 * depth - 0.3 * F64(design.front_leg_length))
   spine[design.neck_bones].center + Point(0.0, -drop).turned(pose.tilt)
@@ -48,6 +68,7 @@ pub fn shoulder_socket(design: Design, pose: Pose, spine: [Backbone]) -> Point {
 fn chain(design: Design, pose: Pose, region: Region, rear: Point) -> List<Backbone> {
   claim result.size == design.bones_in(region)
   claim every bone in result { bone.region == region }
+  claim every bone in result { identical(bone.length, F64(design.bone_length(region))) }
 
   count = design.bones_in(region)
   length = F64(design.bone_length(region))
@@ -68,6 +89,7 @@ fn chain(design: Design, pose: Pose, region: Region, rear: Point) -> List<Backbo
 fn tail(design: Design, pose: Pose, rump: Point) -> List<Backbone> {
   claim result.size == design.tail_bones
   claim every bone in result { bone.region == :tail }
+  claim every bone in result { identical(bone.length, F64(design.tail_bone_length)) }
 
   length = F64(design.tail_bone_length)
   lowest = 6.0 + 0.45 * design.chest_depth() + 0.3 * design.tail_tip.size * F64(design.rib_length)

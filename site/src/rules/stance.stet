@@ -2,7 +2,7 @@
 import ./balance { Lump, balance_of, can_carry, front_share, thickness_for, tipping, weight_of }
 import ./design { Design }
 import ./flesh
-import ./point { to_mm }
+import ./point { absurd_measure, to_mm }
 import ./spine { Pose, lay_out, shoulder_socket }
 
 // The stretch of floor that a pair of feet stands on, in millimeters ahead of the hips.
@@ -104,6 +104,7 @@ pub proof fn more_weight_never_thins_a_mounted_leg(a: Mount, b: Mount) {
 const most_lean = 12
 
 pub fn mount(design: Design) -> Mount {
+  claim never panics except [absurd_measure]
   claim result.design == design
   claim (result.stance is :two_legs) == (any lean in -12..=12 {
     is_within_a_step(design, balance_in(design, leaning(design, lean)))
@@ -257,5 +258,7 @@ fn front_feet_for(design: Design, pose: Pose) -> Footing {
 }
 
 fn legs_for(load: Size, centimeters: Size) -> Legs {
+  require centimeters <= 400
+
   Legs { load, thickness: thickness_for(load, 10 * centimeters) }
 }
