@@ -6,6 +6,9 @@ import ./views/gallery { Gallery }
 import ./views/plaque { Plaque }
 import ./views/stage { Stage }
 
+// No index, sum or division on the page can fail, in its rules, its views or its handlers.
+must only panic explicitly
+
 view Page() {
   <main class="museum">
     <header>

@@ -1,5 +1,5 @@
 // Gives each backbone its shape, and its ribs if it has any.
-import ../rules/balance { Lump, weight_of }
+import ../rules/balance { Lump, most_lumps, weight_of }
 import ../rules/design { Design, Region }
 import ../rules/flesh
 import ../rules/point { Point, heading, mix }
@@ -24,6 +24,7 @@ pub spec fn has_the_right_ribs(drawn: DrawnBackbone) -> Bool {
 }
 
 pub fn draw(design: Design, spine: [Backbone], lumps: [Lump]) -> List<DrawnBackbone> {
+  require lumps.size <= most_lumps
   claim result.size == spine.size
   claim identical(result.map(drawn => drawn.bone), spine)
   claim every region: Region {
@@ -52,6 +53,8 @@ pub fn Rib.outline(self) -> Outline {
 // The spine is a beam that sticks out both ways from the hips, so each bone holds up all that's
 // beyond it.
 fn carried_by(index: Int, region: Region, lumps: [Lump]) -> Int {
+  require lumps.size <= most_lumps
+
   weight_of(lumps.filter(lump => {
     lump.part != :limbs
       and (if region == :tail { lump.backbone >= index } else { lump.backbone <= index })

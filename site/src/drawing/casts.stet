@@ -127,8 +127,13 @@ pub fn tail_tip(kind: TailTip) -> Cast {
   }
 }
 
+// A place or a distance on a cast, in its own units.
+type Units = Int where -100 <= it <= 100
+
 // A row of teeth along the line at y. They point up if `height` is negative.
-fn teeth(from: Int, to: Int, width: Int, y: Int, height: Int) -> Text {
+fn teeth(from: Units, to: Units, width: Units, y: Units, height: Units) -> Text {
+  require from <= to, width > 0
+
   "M{from} {y}"
     + "l1 {height}q{width - 1} {-height / 3} {width - 1} {-height}".repeat((to - from) / width)
     + "Z"

@@ -138,6 +138,8 @@ pub fn Figure.extremes(self) -> List<Point> {
 
 // Where the post meets the spine, or else the skull or the club at its end.
 pub fn Figure.post_top(self) -> Point? {
+  claim never panics
+
   x = try @post
   holds = @backbones.map(drawn => drawn.bone.center)
     + [@skull.offset(0.4, 0.0), @tail_tip.offset(-0.3, 0.0)]

@@ -42,6 +42,10 @@ fn notes_above(mount: Mount, figure: Figure) -> List<Note> {
 }
 
 fn notes_below(mount: Mount, figure: Figure, extent: Extent) -> List<Note> {
+  claim never panics
+
+  // There's always a rib for its label to point at.
+  prove any drawn in figure.backbones { drawn.bone.region == :back }
   ribs = figure.backbones.filter_map(drawn => drawn.ribs)
   [
     leg_note("Thigh bone", mount.hind_legs, figure.hind.near),
@@ -102,6 +106,8 @@ fn spread(wanted: [F64]) -> List<F64> {
 }
 
 fn push_right(places: [F64]) -> List<F64> {
+  claim result.size == places.size
+
   var pushed = List<F64>()
   for place in places {
     pushed.push(max(place, (pushed.last() else (-0.5 * label_width)) + label_width))

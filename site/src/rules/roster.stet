@@ -74,7 +74,7 @@ pub fn Hall.put_back(edit self, resident: Resident) {
   id = if @residents.any(it => it.id == resident.id) { @next_id } else { resident.id }
   place = @residents.find_where(it => it.id < id) else @residents.size
   @residents.insert(place, Resident { ..resident, id })
-  @next_id = max(@next_id, id + 1)
+  @next_id = max(@next_id, id.checked_add(1) else panic("the hall has run out of ids"))
 }
 
 data SavedHall { residents: List<Resident> = [], next_id: Int = 1 }
@@ -83,7 +83,7 @@ pub SavedHall is Json
 pub Hall is Json
 
 // An earlier version could save two beasts under one id. Such a hall is mended as it's read, since
-// refusing it would lose every beast.
+// refusing it would lose every beast. That makes `put_back` part of how saves are read.
 pub Hall is StandIn {
   fn stand_in(self) -> SavedHall { SavedHall { residents: @residents, next_id: @next_id } }
 

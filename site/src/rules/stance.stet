@@ -1,12 +1,14 @@
 // Chooses two legs or four, and sizes the legs to suit.
-import ./balance { Lump, balance_of, can_carry, front_share, thickness_for, tipping, weight_of }
+import ./balance {
+  Lump, balance_of, can_carry, front_share, most_lumps, thickness_for, tipping, weight_of,
+}
 import ./design { Design }
 import ./flesh
-import ./point { absurd_measure, to_mm }
+import ./point { Millimeters, absurd_measure, to_mm }
 import ./spine { Pose, lay_out, shoulder_socket }
 
 // The stretch of floor that a pair of feet stands on, in millimeters ahead of the hips.
-pub data Footing { middle: Int, half_length: Size }
+pub data Footing { middle: Millimeters, half_length: Size }
 
 pub fn Footing.heel(self) -> Int { @middle - @half_length }
 
@@ -42,7 +44,7 @@ pub type Mount {
   pub readonly design: Design,
   pub readonly pose: Pose,
   pub readonly stance: Stance,
-  pub readonly grams: Int,
+  pub readonly grams: Size where it > 0,
   pub readonly balance: Int,
   pub readonly hind_feet: Footing,
   pub readonly hind_legs: Legs,
@@ -53,7 +55,9 @@ pub type Mount {
   claim balances_at(@design, @pose, @balance)
   // It stands on two legs only with its balance point over the very middle of its hind feet.
   claim if @stance is :two_legs { @balance == @hind_feet.middle }
-  // Nor does it topple from four: there's a foot or a post on each side of the balance point.
+  // On four, it missed that by a distance that the plaque can give.
+  claim if @stance is :four_legs(fours) { 0 < fours.miss.abs() <= 1_000_000 }
+  // It doesn't topple from four: there's a foot or a post on each side of the balance point.
   claim if @stance is :four_legs(fours) {
     (@hind_feet.heel() <= @balance or (fours.prop is some(behind) and behind <= @balance))
       and (@balance <= max(@hind_feet.toe(), fours.front_feet.toe())
@@ -120,6 +124,8 @@ pub fn mount(design: Design) -> Mount {
 }
 
 pub fn lumps_of(design: Design, pose: Pose) -> List<Lump> {
+  claim result.size <= most_lumps
+
   flesh.weigh(design, pose, lay_out(design, pose))
 }
 
@@ -217,6 +223,8 @@ fn on_two_legs(design: Design, pose: Pose) -> Mount {
 
 // A post only steadies the mount, so the legs are still sized for the whole weight.
 fn on_four_legs(design: Design, gap: Int) -> Mount {
+  proved require 0 < gap.abs() <= 1_000_000
+
   pose = four_legged_pose(design)
   lumps = lumps_of(design, pose)
   grams = weight_of(lumps)

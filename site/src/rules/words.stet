@@ -5,9 +5,9 @@ import ./stance { Mount }
 
 const visitor_grams = 35_000
 
-pub fn whole_kilograms(grams: Int) -> Int { (grams + 500) / 1000 }
+pub fn whole_kilograms(grams: Size) -> Size { (grams + 500) / 1000 }
 
-pub fn kilograms(grams: Int) -> Text {
+pub fn kilograms(grams: Size) -> Text {
   if grams < 9950 {
     "{(F64(grams) / 1000.0).to_fixed(1)} kg"
   } else {
@@ -19,7 +19,7 @@ pub fn meters(centimeters: F64) -> Text { "{(centimeters / 100.0).to_fixed(1)} m
 
 pub fn thickness(millimeters: Size) -> Text { "{millimeters / 10}.{millimeters % 10} cm thick" }
 
-pub fn in_children(grams: Int) -> Text {
+pub fn in_children(grams: Size) -> Text {
   ((grams + visitor_grams / 2) / visitor_grams).with_noun("child", "children")
 }
 
@@ -63,7 +63,7 @@ fn epithet(mount: Mount) -> (Str, Str) {
 }
 
 // Names the backbone that has this index, counting from the skull. Returns none past the last one.
-pub fn backbone(design: Design, index: Int) -> Text? {
+pub fn backbone(design: Design, index: Size) -> Text? {
   var number = index + 1
   for region in Region.all {
     if number <= design.bones_in(region) {

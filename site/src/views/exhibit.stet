@@ -9,7 +9,7 @@ import ./markers { BalancePoint, Caption, Footprint, NumberTag, Ruler }
 import ./scenery { Floor, Room, Visitor }
 import ./skeleton { Flesh, Skeleton }
 
-pub view Exhibit(mount: Mount, shows_flesh: Bool, shows_labels: Bool, lit: Int?, on.point: Int) {
+pub view Exhibit(mount: Mount, shows_flesh: Bool, shows_labels: Bool, lit: Size?, on.point: Size) {
   var posture = Posture(mount)
   live goal = Posture(mount)
   live figure = Figure.posed(mount, @posture)

@@ -31,13 +31,17 @@ pub view Plaque(mount: Mount) {
     <div>
       <h3 aria-live="polite">{words.verdict(mount)}</h3>
       <p class="reason">{words.reason(mount)}</p>
-      <Load label="Hind legs" kg={@total_kg - @front_kg} total_kg={@total_kg}/>
-      <Load label="Front legs" kg={@front_kg} total_kg={@total_kg}/>
+      <Load
+        label="Hind legs"
+        kg={@total_kg - @front_kg}
+        percent={100 * mount.hind_legs.load / mount.grams}
+      />
+      <Load label="Front legs" kg={@front_kg} percent={100 * mount.front_legs.load / mount.grams}/>
     </div>
   </section>
 }
 
-view Load(label: Str, kg: Int, total_kg: Int) {
+view Load(label: Str, kg: Int, percent: Int) {
   <p class="load">
     <span>
       "{label} carry "
@@ -45,6 +49,6 @@ view Load(label: Str, kg: Int, total_kg: Int) {
         if kg == 0 { "nothing" } else { "{kg.with_commas()} kg" }
       </b>
     </span>
-    <span class="bar"><span style.width="{100 * kg / total_kg}%"></span></span>
+    <span class="bar"><span style.width="{percent}%"></span></span>
   </p>
 }

@@ -8,7 +8,7 @@ import ../drawing/silhouette
 import ../rules/fittings { Fitting }
 
 // `lit` and `on.point` name a backbone by its index.
-pub view Skeleton(figure: Figure, lit: Int? = none, on.point: Int) {
+pub view Skeleton(figure: Figure, lit: Size? = none, on.point: Size) {
   if figure.post_top() is some(top) {
     <path class="post" d="M{coordinates(top)}V-3h-25h50"/>
   }

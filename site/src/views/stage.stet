@@ -7,7 +7,7 @@ import ./exhibit { Exhibit }
 pub view Stage() {
   var shows_flesh = false
   var shows_labels = true
-  var lit: Int? = none
+  var lit: Size? = none
   live bone_name = if @lit is some(index) { words.backbone(bench.design, index) } else { none }
 
   action count() {
