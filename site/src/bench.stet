@@ -1,6 +1,7 @@
 // The beast that's being worked on. It's saved at every change.
 import storage
 import extra/undo
+import ./drawing/figure { Figure }
 import ./rules/design { Design, Dial }
 import ./rules/examples
 import ./rules/stance
@@ -22,7 +23,7 @@ pub fn slide(dial: Dial, value: Int) {
   if changed == @design { return }
   if @held != dial { @history.record(@design) }
   @held = dial
-  @saved.set(changed)
+  save(changed)
 }
 
 pub fn let_go() { @held = none }
@@ -47,8 +48,12 @@ pub fn step_forward() {
 
 fn put_on_bench(changed: Design) {
   let_go()
-  @saved.set(changed)
+  save(changed)
 }
+
+// The beast is mounted and posed before it's saved. If that ever panicked, only this one change
+// would be lost, whereas a saved design would blank the page again at every visit.
+fn save(changed: Design) { @saved.set(Figure(stance.mount(changed)).design) }
 
 // Otherwise, Undo here would erase what was done in another tab.
 fn forget_history() {

@@ -1,5 +1,7 @@
 import ../rules/design { Dial }
-import ../rules/stance { mount }
+import ../rules/parts { Armor, Skull, TailTip }
+import ../rules/stance { lumps_of, mount }
+import ./silhouette
 
 fn is_on_the_floor(leg: DrawnLeg) -> Bool {
   0.0 < leg.ball.y <= 0.075 * leg.leg.length and leg.toe_angle == 0.0
@@ -30,16 +32,61 @@ test "the feet that carry a beast are on the floor, and its body is above it" (d
   expect_a_sound_figure(design)
 }
 
+// Each bit of `ends` says which end one slider is at.
+fn at_the_ends(take design: Design, ends: Int) -> Design {
+  for i, dial in Dial.all {
+    design.set(dial, if (ends >> i) % 2 == 0 { dial.low } else { dial.high })
+  }
+
+  design
+}
+
 test "that holds with every slider at one end or the other" {
   set_time_limit(120s)
   for ends in 0..2.pow(Dial.all.size) {
-    var design = Design { tail_tip: :mace }
-    for i, dial in Dial.all {
-      design.set(dial, if (ends >> i) % 2 == 0 { dial.low } else { dial.high })
+    expect_a_sound_figure(at_the_ends(Design { tail_tip: :mace }, ends))
+  }
+}
+
+// This is what the proofs leave open. `absurd_measure` panics at a kilometer, at a thousand tons,
+// or at a slice that weighs nothing.
+test "the most extreme beasts, whatever their parts, come nowhere near an absurd measure" {
+  set_time_limit(120s)
+  for ends in 0..2.pow(Dial.all.size) {
+    // 97 is odd, so the 96 sets of parts don't fall in step with any slider.
+    set = ends % 97
+    parts = Design {
+      skull: Skull.all[set % 6],
+      armor: Armor.all[set / 6 % 4],
+      tail_tip: TailTip.all[set / 24 % 4],
     }
 
-    expect_a_sound_figure(design)
+    beast = mount(at_the_ends(parts, ends))
+    for lump in lumps_of(beast.design, beast.pose) {
+      expect lump.x.abs() < 30_000 and lump.y.abs() < 30_000 and lump.grams < 10_000_000
+      if lump.part is :neck | :trunk | :tail { expect lump.grams >= 5 }
+    }
   }
+}
+
+// A NaN here wouldn't panic. The browser would just leave the bone out.
+test "every bone and all the flesh can be painted at any moment of a move" (
+  from: Design,
+  to: Design,
+  ms: u8,
+) {
+  beast = mount(to)
+  figure = Figure.posed(beast, Posture(mount(from)).eased_toward(Posture(beast), F64(ms)))
+  var outlines = figure.pelvis + [figure.shoulder_blade] + silhouette.outlines(figure)
+  for leg in figure.legs() { outlines.append(leg.bones()) }
+  for drawn in figure.backbones {
+    outlines.push(drawn.outline)
+    if drawn.ribs is some(pair) { outlines.extend([pair.near.outline(), pair.far.outline()]) }
+  }
+
+  expect outlines.all(
+    outline => outline.size >= 3 and outline.all(point => point.length() < 3000.0)
+  )
 }
 
 test "a long, heavy tail on short legs doesn't scrape the floor" {
