@@ -4,7 +4,7 @@ import ../rules/design { Design, Region }
 import ../rules/fittings { Fitting }
 import ../rules/flesh
 import ../rules/point { Point, absurd_measure, from_mm, to_mm }
-import ../rules/spine { Pose, hip_socket, lay_out, shoulder_socket }
+import ../rules/spine { Pose, hip_socket, lay_out, region_at, shoulder_socket }
 import ../rules/stance { Legs, Mount }
 import ./backbones { DrawnBackbone, has_the_right_ribs }
 import ./girdles
@@ -32,6 +32,8 @@ pub type Figure {
   claim every region: Region {
     @backbones.count(drawn => drawn.bone.region == region) == @design.bones_in(region)
   }
+  // They run from the neck to the tail, which is how the page numbers them.
+  claim every i, drawn in @backbones { drawn.bone.region == region_at(@design, i) }
   // Each pair of ribs starts at its own bone of the back, and each of those bones has a pair.
   claim every drawn in @backbones { has_the_right_ribs(drawn) }
 

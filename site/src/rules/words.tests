@@ -28,3 +28,16 @@ test "the reason mentions a lean only if the beast has one" {
   expect reason(mount(Design { ..heavy, tail_bones: 36 }))
     .starts_with("Its balance point is right over")
 }
+
+test "a backbone is named by its own region and rib pair, on both sides of each boundary" {
+  expect [8, 9, 20, 21, 25, 26, 59, 60].map(index => backbone(Design {}, index) else "none") == [
+    "Backbone 9 of 60 is in the neck.",
+    "Backbone 10 of 60 is in the back, with rib pair 1.",
+    "Backbone 21 of 60 is in the back, with rib pair 12.",
+    "Backbone 22 of 60 is in the hips.",
+    "Backbone 26 of 60 is in the hips.",
+    "Backbone 27 of 60 is in the tail.",
+    "Backbone 60 of 60 is in the tail.",
+    "none",
+  ]
+}
