@@ -68,6 +68,10 @@ pub fn shoulder_socket(design: Design, pose: Pose, spine: [Backbone]) -> Point {
 fn chain(design: Design, pose: Pose, region: Region, rear: Point) -> List<Backbone> {
   claim result.size == design.bones_in(region)
   claim every bone in result { bone.region == region }
+  claim every other: Region {
+    result.count(bone => bone.region == other) == if other == region { result.size } else { 0 }
+  }
+
   claim every bone in result { identical(bone.length, F64(design.bone_length(region))) }
 
   count = design.bones_in(region)
@@ -89,6 +93,10 @@ fn chain(design: Design, pose: Pose, region: Region, rear: Point) -> List<Backbo
 fn tail(design: Design, pose: Pose, rump: Point) -> List<Backbone> {
   claim result.size == design.tail_bones
   claim every bone in result { bone.region == :tail }
+  claim every other: Region {
+    result.count(bone => bone.region == other) == if other == :tail { result.size } else { 0 }
+  }
+
   claim every bone in result { identical(bone.length, F64(design.tail_bone_length)) }
 
   length = F64(design.tail_bone_length)

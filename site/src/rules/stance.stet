@@ -1,6 +1,6 @@
 // Chooses two legs or four, and sizes the legs to suit.
 import ./balance {
-  Lump, balance_of, can_carry, front_share, most_lumps, thickness_for, tipping, weight_of,
+  Lump, Part, balance_of, can_carry, front_share, most_lumps, thickness_for, tipping, weight_of,
 }
 import ./design { Design }
 import ./flesh
@@ -232,9 +232,9 @@ fn on_four_legs(design: Design, gap: Int) -> Mount {
   hind_feet = hind_feet_for(design, max(min(balance, 0), rearmost_step(design, pose)))
   front_feet = front_feet_for(design, pose)
   prop = if balance < hind_feet.heel() {
-    some(min(balance, balance_of(lumps.filter(lump => lump.part is :tail | :tail_tip))))
+    some(min(balance, balance_of_end(lumps, :tail, :tail_tip)))
   } else if balance > front_feet.toe() and balance > hind_feet.toe() {
-    some(max(balance, balance_of(lumps.filter(lump => lump.part is :neck | :skull))))
+    some(max(balance, balance_of_end(lumps, :neck, :skull)))
   } else {
     none
   }
@@ -250,6 +250,15 @@ fn on_four_legs(design: Design, gap: Int) -> Mount {
     hind_legs: legs_for(grams - front_load, design.hind_leg_length),
     front_legs: legs_for(front_load, design.front_leg_length),
   }
+}
+
+// A post goes under the balance point of the neck or the tail, with whatever is on its end.
+fn balance_of_end(lumps: [Lump], stem: Part, tip: Part) -> Millimeters {
+  proved require lumps.size <= most_lumps
+  proved require any lump in lumps { lump.part == stem and lump.grams > 0 }
+  claim never panics
+
+  balance_of(lumps.filter(lump => lump.part == stem or lump.part == tip))
 }
 
 // A beast that squats has to put its hind feet forward, or its knees would hit the floor. They
