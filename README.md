@@ -16,33 +16,75 @@ It's written in Stet, whose pages are experimental. It has been tried only in Ch
 
 ## The rules
 
-These are proved for every design, of the values that the page draws from, whenever working them
-out succeeds. That it always does is only tested.
+These are proved for every design, of the values that the page draws from, as long as the check at
+run time that's described below passes.
 
-- **A beast stands on two legs only if its balance point is over its hind feet,** which are within
-  a step of its hips. It goes on four only if none of 25 poses, from rearing up to curling its tail,
-  puts that point over the middle of those feet.
+**The stance**
+
+- **A beast stands on two legs only if its balance point is over the middle of its hind feet.** Those
+  are within a step of its hips: a quarter of the leg's length forward, or 15% back.
+- It goes on four only if none of 25 poses brings that point within a step. They run from a fully
+  curled tail to a back that's raised 28°.
 - The balance point is where the estimated weights would balance on a see-saw, to the millimeter.
-- On four legs, there's a foot or a post on each side of the balance point.
-- The legs' loads add up to the whole weight, and arms in the air carry none. Each pair is thick
-  enough for its load, and more weight never thins a leg of the same length.
-- **The drawing has exactly the backbones requested,** in the neck, the back, the hips and the tail.
-- **Each pair of ribs belongs to one backbone,** and starts at its center. Every bone of the back
-  has one pair, and no other bone has any.
+- On four legs, there's a foot or a post on each side of the balance point. There's a post exactly
+  when the label says that the point is behind the feet or past them.
+- The legs' loads add up to the whole weight. Arms in the air carry none, and four legs share it by
+  the law of the lever.
+- Each pair is sized for its own load and length, and more weight never thins a leg of the same
+  length.
 
-These are only tested:
+**The drawing**
 
-- the estimates of weight, and the thickening of the backbones;
-- that the SVG shows those bones, with the feet and the balance mark where the rules put them;
-- that the body stays above the floor and in the picture, at the visitor's scale;
-- the labels, the plaque, Undo, saving and the hall.
+- **It has exactly the backbones requested,** in the neck, the back, the hips and the tail, in that
+  order.
+- **Each pair of ribs belongs to one backbone,** and has its root at that bone's center. Every bone
+  of the back has one pair, and no other bone has any.
+- Its legs have the thicknesses that their loads call for, and it has a post only where the stance
+  has one.
+- At rest, its backbones lie where they were weighed, and its mark is on the balance point's plumb
+  line. On two legs, its arms are tucked up and its near hind leg is aimed at the floor under that
+  mark. On four, that leg and both arms are aimed at their footprints.
+
+**The hall**
+
+- No two beasts share an id or a design, even in a save that was edited by hand.
+- Adding, renaming, removing or putting back one beast leaves the others as they were, in their order.
+
+**Panics**
+
+- No index, sum or division in the page's own code can fail, in its views and handlers too. That
+  leaves out Stet's libraries, and the hall running out of its 64-bit ids.
+
+### Checked at run time
+
+The prover can't follow sines and powers. So each estimated weight and place is checked as it's
+rounded, and panics if it isn't a number, or is absurdly large, or if a slice of flesh weighs nothing.
+That's proved to be the only way in which mounting or posing a beast can panic. That it never happens
+is only tested, on random designs and with every slider at either end. A design is mounted and posed
+before it's saved, so one that failed wouldn't come back after a reload.
+
+### Only tested
+
+- The estimates of weight, where a pose puts each bone, the figure for a bone's strength, and the
+  thickening of the backbones.
+- That a beast leans no further than it has to, and keeps its front feet ahead of its hind feet.
+- That a leg reaches the place it's aimed at, that the far hind foot is on the floor too, and that a
+  tucked arm is clear of it.
+- That a move comes to rest in the new stance within a second.
+- That the SVG shows those values: the backbones, each rib starting inside its own, the feet on their
+  footprints, the balance mark, and a post under the neck or the tail.
+- That the body stays above the floor and in the picture, at the visitor's scale.
+- The rest of the labels, the plaque, Undo and saving.
+- That the hall's buttons act on the right beast, in two tabs too, and that reading a save loses none.
 
 ## What was decided
 
 - The flesh is an oval slice around each backbone, and a cone for each leg, weighed at its socket.
   The densities and the strength of bone are picked to give believable animals. It's a toy model.
 - A beast that would tip over even on four legs gets a red post. Its legs are still sized for its
-  whole weight.
+  whole weight. If its hind toes reach past its front ones, they count toward holding it up.
+- A beast that's put back in the hall returns to its old place. If the browser's storage was cleared
+  meanwhile and a newcomer has that place, it goes first.
 - The picture takes about half a second to move into a new stance. The rule about two legs is about
   where it comes to rest, while the rules about backbones and ribs hold in every frame.
 - The page uses Stet's look, tabs, toasts, icons, zoomable and undo. The zoom buttons are hidden on
@@ -50,5 +92,6 @@ These are only tested:
 
 ## The code
 
-In site/src, `rules/` goes from a design to a mounted beast, and `drawing/` turns that into shapes.
-Neither has vars or views. `bench.stet` and `hall.stet` hold the state, and `views/` paints it.
+In site/src, `rules/` goes from a design to a mounted beast, and has the hall's roster. `drawing/`
+turns a beast into shapes. Neither has vars or views. `bench.stet` and `hall.stet` hold the state,
+and `views/` paints it.
