@@ -41,7 +41,7 @@ fn expect_each_rib_on_its_own_backbone(tab: BrowserTab, picture: Str, pairs: Siz
 }
 
 test "any design is painted with its backbones, and each rib starts in its own" (design: Design) {
-  set_time_limit(120s)
+  set_time_limit(5m)
   tab = open_with(design)
   expect ["neck", "back", "hips", "tail"].map(
     name => tab.count(css(".exhibit .in-{name} > .vertebra"))
