@@ -29,6 +29,44 @@ test "the reason mentions a lean only if the beast has one" {
     .starts_with("Its balance point is right over")
 }
 
+// Raising a tail that droops first swings it backward, and rearing can swing a low one forward.
+test "the reason names the heavy end, even when an unusual lean balances it" {
+  front_heavy = Design {
+    skull: :fisher,
+    neck_bones: 11,
+    neck_bone_length: 14,
+    back_bones: 14,
+    back_bone_length: 23,
+    hip_bones: 4,
+    rib_length: 172,
+    tail_bones: 37,
+    tail_bone_length: 22,
+    hind_leg_length: 246,
+    front_leg_length: 121,
+  }
+
+  expect reason(mount(front_heavy))
+    .starts_with("It's a little front-heavy, so it curls its tail up")
+
+  tail_heavy = Design {
+    skull: :horned,
+    armor: :studs,
+    tail_tip: :spiked,
+    skull_length: 33,
+    neck_bone_length: 19,
+    back_bones: 9,
+    back_bone_length: 15,
+    hip_bones: 4,
+    rib_length: 133,
+    tail_bones: 49,
+    tail_bone_length: 25,
+    hind_leg_length: 397,
+    front_leg_length: 290,
+  }
+
+  expect reason(mount(tail_heavy)).starts_with("It's a little tail-heavy, so it rears up")
+}
+
 test "a backbone is named by its own region and rib pair, on both sides of each boundary" {
   expect [8, 9, 20, 21, 25, 26, 59, 60].map(index => backbone(Design {}, index) else "none") == [
     "Backbone 9 of 60 is in the neck.",
