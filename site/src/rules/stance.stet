@@ -131,6 +131,9 @@ pub fn lumps_of(design: Design, pose: Pose) -> List<Lump> {
 
 fn balance_in(design: Design, pose: Pose) -> Int { balance_of(lumps_of(design, pose)) }
 
+// Where the balance point would be on two legs, before the beast leans either way.
+pub fn balance_before_leaning(design: Design) -> Int { balance_in(design, leaning(design, 0)) }
+
 // The hind feet can step this many millimeters from under the hips.
 fn reach_ahead(design: Design) -> Int { design.hind_leg_length * 5 / 2 }
 

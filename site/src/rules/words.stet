@@ -1,7 +1,7 @@
 // What the museum writes about a beast.
 import ./design { Design, Region }
 import ./parts { Skull }
-import ./stance { Mount }
+import ./stance { Mount, balance_before_leaning }
 
 const visitor_grams = 35_000
 
@@ -119,6 +119,16 @@ pub fn reason(mount: Mount) -> Text {
 }
 
 fn reason_for_two_legs(mount: Mount) -> Text {
+  // The end that's called heavy is the one that would sink, on a see-saw with its pivot at the
+  // hips.
+  claim if result.starts_with("It's a little tail-heavy") {
+    balance_before_leaning(mount.design) < 0
+  }
+
+  claim if result.starts_with("It's a little front-heavy") {
+    balance_before_leaning(mount.design) >= 0
+  }
+
   if mount.pose.tail_lift > 0.0 {
     "It's a little tail-heavy, so it curls its tail up to bring its balance point over its hind feet."
   } else if mount.pose.neck_lift > 0.0 {
