@@ -150,8 +150,8 @@ fn miss(design: Design, pose: Pose) -> Int {
   balance - hind_feet_for(design, balance).middle
 }
 
-// A positive lean rears up and draws the neck in, which moves the weight back. A negative one
-// stretches the neck out and curls the tail up, which moves it forward.
+// A positive lean rears up and draws the neck in, which usually moves the weight back. A negative
+// one stretches the neck out and curls the tail up, which usually moves it forward.
 fn leaning(design: Design, lean: Int) -> Pose {
   require -12 <= lean <= 12
 

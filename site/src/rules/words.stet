@@ -129,11 +129,18 @@ fn reason_for_two_legs(mount: Mount) -> Text {
     balance_before_leaning(mount.design) >= 0
   }
 
-  if mount.pose.tail_lift > 0.0 {
-    "It's a little tail-heavy, so it curls its tail up to bring its balance point over its hind feet."
+  lean = if mount.pose.tail_lift > 0.0 {
+    "curls its tail up"
   } else if mount.pose.neck_lift > 0.0 {
-    "It's a little front-heavy, so it rears up to bring its balance point over its hind feet."
+    "rears up"
   } else {
-    "Its balance point is right over its hind feet. How far can you stretch its neck before it tips?"
+    return "Its balance point is right over its hind feet. How far can you stretch its neck before it tips?"
+  }
+
+  remedy = "so it {lean} to bring its balance point over its hind feet."
+  if balance_before_leaning(mount.design) < 0 {
+    "It's a little tail-heavy, {remedy}"
+  } else {
+    "It's a little front-heavy, {remedy}"
   }
 }
