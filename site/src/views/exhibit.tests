@@ -65,6 +65,49 @@ test "a plumb line that falls on the front footprint is labeled so, and needs no
   expect detail(tab, "Balance point") == "over the front feet" and tab.count(css(".post")) == 0
 }
 
+const barely_tail_heavy = Design {
+  skull: :crested,
+  armor: :spikes,
+  tail_tip: :mace,
+  skull_length: 114,
+  neck_bones: 8,
+  neck_bone_length: 16,
+  back_bones: 10,
+  back_bone_length: 23,
+  hip_bones: 6,
+  rib_length: 190,
+  tail_bones: 35,
+  tail_bone_length: 23,
+  hind_leg_length: 327,
+  front_leg_length: 135,
+}
+
+const barely_front_heavy = Design {
+  skull: :domed,
+  armor: :plates,
+  tail_tip: :club,
+  skull_length: 163,
+  neck_bones: 4,
+  neck_bone_length: 57,
+  back_bones: 10,
+  back_bone_length: 27,
+  hip_bones: 4,
+  rib_length: 40,
+  tail_bones: 15,
+  tail_bone_length: 22,
+  hind_leg_length: 154,
+  front_leg_length: 400,
+}
+
+test "a plumb line that falls on a far foot is labeled as over the feet, and needs no post" {
+  (design, pair) = each((barely_tail_heavy, "hind"), (barely_front_heavy, "front"))
+  tab = open_with(design)
+  plumb = plumb_line(tab)
+  toes = tab.bounding_boxes(css(".exhibit .far .leg-{pair} > :nth-child(-n + 6)"))
+  expect toes.any(it => it.x < plumb < it.x + it.width)
+  expect detail(tab, "Balance point") == "over the {pair} feet" and tab.count(css(".post")) == 0
+}
+
 test "a plumb line behind the feet is labeled so, and a post runs from the floor to the tail" {
   tab = open_with(Design { tail_bones: 60, tail_bone_length: 30, tail_tip: :mace })
   feet = tab.bounding_boxes(css(".footprint"))[0]
