@@ -1,10 +1,19 @@
 import ../rules/design { Dial }
 import ../rules/parts { Armor, Skull, TailTip }
-import ../rules/stance { lumps_of, mount }
+import ../rules/stance { Footing, lumps_of, mount }
 import ./silhouette
 
 fn is_on_the_floor(leg: DrawnLeg) -> Bool {
   0.0 < leg.ball.y <= 0.075 * leg.leg.length and leg.toe_angle == 0.0
+}
+
+// A beast stands on its toes, which are the first six bones of a leg. So what holds it up runs
+// from the ball of its rearmost foot to the tip of its foremost claw.
+fn expect_just_under(pair: LegPair, footing: Footing) {
+  toes = [pair.near, pair.far].flat_map(leg => leg.bones()[..6].flat_map(bone => bone))
+  claw = toes.map(point => point.x).max() else panic("it has no toes")
+  expect from_mm(footing.heel()).is_near(min(pair.near.ball.x, pair.far.ball.x), 0.3)
+  expect from_mm(footing.toe()).is_near(claw, 0.3)
 }
 
 // Checks the bones as they're drawn, and not the numbers that they were drawn from.
@@ -15,11 +24,13 @@ fn expect_a_sound_figure(design: Design) {
   expect is_on_the_floor(figure.hind.near) and is_on_the_floor(figure.hind.far)
   expect figure.balance.x == from_mm(beast.balance)
   expect figure.hind.near.ball.x.is_near(F64(beast.hind_feet.middle) / 10.0, 1e-6)
+  expect_just_under(figure.hind, beast.hind_feet)
   for arm in [figure.front.near, figure.front.far] {
     expect is_on_the_floor(arm) == (beast.stance is :four_legs(_))
   }
 
   if beast.stance is :four_legs(fours) {
+    expect_just_under(figure.front, fours.front_feet)
     expect figure.front.near.ball.x < from_mm(fours.front_feet.middle) < figure.front.far.ball.x
     expect fours.front_feet.middle > beast.hind_feet.middle
   } else {
