@@ -33,6 +33,7 @@ fn expect_a_sound_figure(design: Design) {
     expect_just_under(figure.front, fours.front_feet)
     expect figure.front.near.ball.x < from_mm(fours.front_feet.middle) < figure.front.far.ball.x
     expect fours.front_feet.middle > beast.hind_feet.middle
+    expect fours.front_feet.heel() > beast.hind_feet.heel()
   } else {
     toe = figure.hind.near.ball.x + 0.17 * F64(design.hind_leg_length)
     expect figure.hind.far.ball.x < figure.balance.x < toe

@@ -7,12 +7,13 @@ import ./flesh
 import ./point { Millimeters, absurd_measure, to_mm }
 import ./spine { Pose, lay_out, shoulder_socket }
 
-// The stretch of floor that a pair of feet stands on, in millimeters ahead of the hips.
-pub data Footing { middle: Millimeters, half_length: Size }
+// The stretch of floor that a pair of feet stands on, in millimeters ahead of the hips. Their load
+// rests at `middle`. It runs back from there to the ball of one foot, and on to the other's claws.
+pub data Footing { middle: Millimeters, behind: Size, ahead: Size }
 
-pub fn Footing.heel(self) -> Int { @middle - @half_length }
+pub fn Footing.heel(self) -> Int { @middle - @behind }
 
-pub fn Footing.toe(self) -> Int { @middle + @half_length }
+pub fn Footing.toe(self) -> Int { @middle + @ahead }
 
 // `miss` is how far out of the hind feet's reach the balance point stayed, in the best two-legged
 // pose. It's negative if it stayed behind them. `prop` is where the museum has to add a steel post,
@@ -140,14 +141,22 @@ fn reach_ahead(design: Design) -> Int { design.hind_leg_length * 5 / 2 }
 fn reach_behind(design: Design) -> Int { design.hind_leg_length * 3 / 2 }
 
 // The hind feet go as near to the balance point as they can.
-fn hind_feet_for(design: Design, balance: Int) -> Footing {
-  middle = balance.clamp(-reach_behind(design), reach_ahead(design))
-  Footing { middle, half_length: design.hind_leg_length }
+fn step_toward(design: Design, balance: Int) -> Millimeters {
+  balance.clamp(-reach_behind(design), reach_ahead(design))
+}
+
+// The lower a beast crouches, the closer together it keeps its hind feet.
+fn hind_feet_for(design: Design, pose: Pose, balance: Int) -> Footing {
+  Footing {
+    middle: step_toward(design, balance),
+    behind: Size.of(to_mm(0.19 * pose.hip_height)) else absurd_measure(),
+    ahead: design.hind_leg_length * 184 / 100,
+  }
 }
 
 fn miss(design: Design, pose: Pose) -> Int {
   balance = balance_in(design, pose)
-  balance - hind_feet_for(design, balance).middle
+  balance - step_toward(design, balance)
 }
 
 // A positive lean rears up and draws the neck in, which usually moves the weight back. A negative
@@ -218,7 +227,7 @@ fn on_two_legs(design: Design, pose: Pose) -> Mount {
     stance: :two_legs,
     grams,
     balance,
-    hind_feet: hind_feet_for(design, balance),
+    hind_feet: hind_feet_for(design, pose, balance),
     hind_legs: legs_for(grams, design.hind_leg_length),
     front_legs: legs_for(0, design.front_leg_length),
   }
@@ -232,7 +241,7 @@ fn on_four_legs(design: Design, gap: Int) -> Mount {
   lumps = lumps_of(design, pose)
   grams = weight_of(lumps)
   balance = balance_of(lumps)
-  hind_feet = hind_feet_for(design, max(min(balance, 0), rearmost_step(design, pose)))
+  hind_feet = hind_feet_for(design, pose, max(min(balance, 0), rearmost_step(design, pose)))
   front_feet = front_feet_for(design, pose)
   prop = if balance < hind_feet.heel() {
     some(min(balance, balance_of_end(lumps, :tail, :tail_tip)))
@@ -274,7 +283,8 @@ fn rearmost_step(design: Design, pose: Pose) -> Int {
 // On all fours, the front feet go under the shoulders.
 fn front_feet_for(design: Design, pose: Pose) -> Footing {
   shoulder = shoulder_socket(design, pose, lay_out(design, pose))
-  Footing { middle: to_mm(shoulder.x), half_length: design.front_leg_length }
+  length = design.front_leg_length
+  Footing { middle: to_mm(shoulder.x), behind: length * 120 / 100, ahead: length * 2 }
 }
 
 fn legs_for(load: Size, centimeters: Size) -> Legs {

@@ -36,11 +36,12 @@ test "a beast that rears right up, and misses by two millimeters, goes on all fo
   expect mount(design).stance is :four_legs(fours) and fours.miss == 2
 }
 
-test "a footing runs a tenth of its leg's length each way" {
+// Its legs are 3 m and 1.1 m long, and its hips are 2.77 m high.
+test "a footing runs from the ball of one foot to the claws of the other" {
   beast = mount(long_neck)
   :four_legs(fours) = beast.stance else panic("it should be on all fours")
-  expect (beast.hind_feet.heel(), beast.hind_feet.toe()) == (-300, 300)
-  expect (fours.front_feet.heel(), fours.front_feet.toe()) == (2037 - 110, 2037 + 110)
+  expect (beast.hind_feet.heel(), beast.hind_feet.toe()) == (-526, 552)
+  expect (fours.front_feet.heel(), fours.front_feet.toe()) == (2037 - 132, 2037 + 220)
 }
 
 test "front legs thicken when they're stood on" {

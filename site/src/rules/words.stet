@@ -83,7 +83,7 @@ pub fn verdict(mount: Mount) -> Str {
 
 pub fn balance_place(mount: Mount) -> Str {
   spec is_on_hind_feet =
-    (mount.balance - mount.hind_feet.middle).abs() <= mount.hind_feet.half_length
+    -mount.hind_feet.behind <= mount.balance - mount.hind_feet.middle <= mount.hind_feet.ahead
   claim (result == "over the hind feet") == is_on_hind_feet
 
   // The label and the post never disagree about whether the beast would tip.
