@@ -65,3 +65,27 @@ test "every backbone is painted in a place of its own, from the head to the tail
     expect boxes[i].x + boxes[i].width < boxes[i - 1].x + boxes[i - 1].width
   }
 }
+
+test "a post reaches the long, sloping bone that it holds up" {
+  tab = open_with(Design {
+    skull: :grazer,
+    armor: :plates,
+    skull_length: 102,
+    neck_bones: 6,
+    neck_bone_length: 60,
+    back_bones: 17,
+    back_bone_length: 10,
+    hip_bones: 3,
+    rib_length: 40,
+    tail_bones: 6,
+    tail_bone_length: 29,
+    hind_leg_length: 80,
+    front_leg_length: 50,
+  })
+
+  post = tab.attribute(css(".post"), "d") else panic("there's no post")
+  [x, y] =
+    post[1..].cut('V').0.words().list().filter_map(it => it.to_float()) else panic("it has no top")
+  bones = List.filled_by(6, i => ".exhibit :not(.in-neck)" + " + .in-neck".repeat(i + 1))
+  expect bones.any(bone => is_inside(Point(x, y), places_on(tab, "{bone} > .vertebra")))
+}
