@@ -16,6 +16,16 @@ fn expect_just_under(pair: LegPair, footing: Footing) {
   expect from_mm(footing.toe()).is_near(claw, 0.3)
 }
 
+fn is_in_the_core_of_a_bone(figure: Figure, point: Point) -> Bool {
+  cores = figure.backbones.map(drawn => (drawn.bone.front(), drawn.bone.rear())) + [
+    (figure.skull.base, figure.skull.offset(0.9, 0.0)),
+    (figure.tail_tip.base, figure.tail_tip.offset(-0.6, 0.0)),
+  ]
+  cores.any(
+    ((a, b)) => ((point - a).length() + (b - point).length()).is_near((b - a).length(), 1e-6)
+  )
+}
+
 // Checks the bones as they're drawn, and not the numbers that they were drawn from.
 fn expect_a_sound_figure(design: Design) {
   beast = mount(design)
@@ -34,6 +44,11 @@ fn expect_a_sound_figure(design: Design) {
     expect figure.front.near.ball.x < from_mm(fours.front_feet.middle) < figure.front.far.ball.x
     expect fours.front_feet.middle > beast.hind_feet.middle
     expect fours.front_feet.heel() > beast.hind_feet.heel()
+    if fours.prop is some(x) {
+      expect figure.post_top() is some(top)
+        and top.x == from_mm(x)
+        and is_in_the_core_of_a_bone(figure, top)
+    }
   } else {
     toe = figure.hind.near.ball.x + 0.17 * F64(design.hind_leg_length)
     expect figure.hind.far.ball.x < figure.balance.x < toe
