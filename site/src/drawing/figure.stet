@@ -3,7 +3,7 @@ import ../rules/balance { balance_height_of, balance_of }
 import ../rules/design { Design, Region }
 import ../rules/fittings { Fitting }
 import ../rules/flesh
-import ../rules/point { Point, absurd_measure, from_mm, to_mm }
+import ../rules/point { Point, absurd_measure, from_mm, mix, to_mm }
 import ../rules/spine { Pose, hip_socket, lay_out, region_at, shoulder_socket }
 import ../rules/stance { Legs, Mount }
 import ./backbones { DrawnBackbone, has_the_right_ribs }
@@ -143,10 +143,21 @@ pub fn Figure.post_top(self) -> Point? {
   claim never panics
 
   x = try @post
-  holds = @backbones.map(drawn => drawn.bone.center)
-    + [@skull.offset(0.4, 0.0), @tail_tip.offset(-0.3, 0.0)]
-  nearest = holds.min_by(point => (point.x - x).abs()) else panic("a figure has no bones")
-  Point(x, nearest.y)
+  joints =
+    @backbones.map(drawn => drawn.bone.front()) + [@tail_tip.base, @tail_tip.offset(-0.3, 0.0)]
+
+  // Partway through a move, the post may be beyond either end.
+  var ahead = @skull.offset(0.4, 0.0)
+  if x >= ahead.x { return Point(x, ahead.y) }
+  for joint in joints {
+    if x >= joint.x {
+      return Point(x, mix(joint.y, ahead.y, (x - joint.x) / (ahead.x - joint.x)))
+    }
+
+    ahead = joint
+  }
+
+  Point(x, ahead.y)
 }
 
 // One foot is a little ahead of the other, so that both can be seen. Together they cover the
