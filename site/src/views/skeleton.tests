@@ -1,5 +1,5 @@
 // These read the painted paths, and not the values that they were painted from.
-import test_tabs { BrowserTab, css, open_tab, wait }
+import test_tabs { BoundingBox, BrowserTab, css, open_tab, wait }
 import ../helpers { open_with, stretch_the_neck }
 import ../rules/design { Design }
 import ../rules/point { Point }
@@ -66,6 +66,13 @@ test "every backbone is painted in a place of its own, from the head to the tail
   }
 }
 
+fn bones_in(tab: BrowserTab, region: Str, count: Size) -> List<List<Point>> {
+  List.filled_by(
+    count,
+    i => places_on(tab, ".exhibit :not({region}){" + {region}".repeat(i + 1)} > .vertebra"),
+  )
+}
+
 test "a post reaches the long, sloping bone that it holds up" {
   tab = open_with(Design {
     skull: :grazer,
@@ -86,6 +93,63 @@ test "a post reaches the long, sloping bone that it holds up" {
   post = tab.attribute(css(".post"), "d") else panic("there's no post")
   [x, y] =
     post[1..].cut('V').0.words().list().filter_map(it => it.to_float()) else panic("it has no top")
-  bones = List.filled_by(6, i => ".exhibit :not(.in-neck)" + " + .in-neck".repeat(i + 1))
-  expect bones.any(bone => is_inside(Point(x, y), places_on(tab, "{bone} > .vertebra")))
+  expect bones_in(tab, ".in-neck", 6).any(bone => is_inside(Point(x, y), bone))
+}
+
+test "a squatting beast's leg doesn't hide the backbones that it lies along" {
+  tab = open_with(Design {
+    skull: :fisher,
+    tail_tip: :spiked,
+    skull_length: 30,
+    neck_bones: 10,
+    neck_bone_length: 8,
+    back_bones: 9,
+    back_bone_length: 10,
+    hip_bones: 6,
+    rib_length: 40,
+    tail_bones: 58,
+    tail_bone_length: 30,
+    hind_leg_length: 400,
+    front_leg_length: 50,
+  })
+
+  leg = [9, 10, 11].map(n => places_on(tab, ".exhibit .near .leg-hind > :nth-child({n})"))
+  bones = bones_in(tab, ".in-neck", 10) + bones_in(tab, ".in-back", 9)
+  expect bones.any(bone => bone.all(place => leg.any(ring => is_inside(place, ring))))
+
+  // Whatever comes later is painted on top.
+  expect tab.count(css(".exhibit .near ~ :is(.in-neck, .in-back) > .vertebra")) == bones.size
+}
+
+fn covers(outer: BoundingBox, inner: BoundingBox) -> Bool {
+  outer.x <= inner.x
+    and inner.x + inner.width <= outer.x + outer.width
+    and outer.y <= inner.y
+    and inner.y + inner.height <= outer.y + outer.height
+}
+
+fn backbones_under(tab: BrowserTab, selector: Str) -> Int {
+  shapes = tab.bounding_boxes(css(selector))
+  tab.bounding_boxes(css(".exhibit .vertebra")).count(bone => shapes.any(it => covers(it, bone)))
+}
+
+test "taking the labels off shows the backbones that were under the balance mark" {
+  tab = open_with(Design {
+    skull: :crested,
+    tail_tip: :spiked,
+    skull_length: 59,
+    neck_bones: 20,
+    neck_bone_length: 59,
+    back_bones: 11,
+    back_bone_length: 10,
+    rib_length: 111,
+    tail_bones: 30,
+    tail_bone_length: 27,
+    hind_leg_length: 131,
+    front_leg_length: 333,
+  })
+
+  expect backbones_under(tab, ".balance > *") >= 5
+  tab.click("Labels")
+  expect backbones_under(tab, ".balance > *") == 0
 }
