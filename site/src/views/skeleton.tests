@@ -153,3 +153,12 @@ test "taking the labels off shows the backbones that were under the balance mark
   tab.click("Labels")
   expect backbones_under(tab, ".balance > *") == 0
 }
+
+test "with the labels off, nothing that's painted later covers a backbone" (design: Design) {
+  set_time_limit(10m)
+  tab = open_with(design)
+  tab.click("Labels")
+  tab.click("Flesh")
+  later = ".exhibit :is(.backbone, :has(.backbone)) ~ :not(.backbone)"
+  expect backbones_under(tab, ":is({later}, {later} *):not(g)") == 0
+}
