@@ -24,7 +24,7 @@ test "the drawing has the backbones that the sliders ask for, and ribs on each b
   ) == [17, 15, 3, 7]
   expect tab.count(css(".exhibit .vertebra")) == 42
   expect tab.count(css(".exhibit .rib")) == 30
-  expect tab.count(css(".exhibit .in-back > .rib.far + .rib + .vertebra")) == 15
+  expect tab.count(css(".exhibit .rib-pair > .rib.far + .rib")) == 15
 }
 
 test "each part that's chosen is drawn, and the others stay" {

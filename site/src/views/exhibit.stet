@@ -53,7 +53,7 @@ pub view Exhibit(mount: Mount, shows_flesh: Bool, shows_labels: Bool, lit: Size?
       <Footprint footing={fours.front_feet} camera={@camera}/>
     }
     for label in @captions if shows_labels { <Caption label={label}/> }
-    <BalancePoint place={@camera.project(@figure.balance)}/>
+    <BalancePoint place={@camera.project(@figure.balance)} shows_sign={shows_labels}/>
     if lit is some(index) and @figure.backbones.get(index) is some(drawn) {
       <NumberTag number={index + 1} place={@camera.project(drawn.bone.center)}/>
     }

@@ -20,13 +20,16 @@ pub view NumberTag(number: Int, place: Point) {
   </g>
 }
 
-// The engineer's sign for a center of gravity, with a plumb line down to the floor.
-pub view BalancePoint(place: Point) {
+// The engineer's sign for a center of gravity, with a plumb line down to the floor. The sign can
+// cover several small backbones, so it comes off with the labels.
+pub view BalancePoint(place: Point, shows_sign: Bool) {
   <g class="balance" transform="translate({place.x} {place.y})">
     <path class="plumb-line" d="M0 0V{floor - place.y - 14.0}"/>
     <path d="M0 {floor - place.y}l-7-15h14Z"/>
-    <circle r="12"/>
-    <path d="M0 0h12A12 12 0 0 0 0-12V12A12 12 0 0 1-12 0Z"/>
+    if shows_sign {
+      <circle r="12"/>
+      <path d="M0 0h12A12 12 0 0 0 0-12V12A12 12 0 0 1-12 0Z"/>
+    }
   </g>
 }
 

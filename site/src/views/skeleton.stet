@@ -1,5 +1,5 @@
 // Paints a Figure, from its far side to its near side, in centimeters.
-import ../drawing/backbones { DrawnBackbone }
+import ../drawing/backbones { DrawnBackbone, RibPair }
 import ../drawing/casts { Cast }
 import ../drawing/figure { Figure }
 import ../drawing/limbs { DrawnLeg }
@@ -24,21 +24,29 @@ pub view Skeleton(figure: Figure, lit: Size? = none, on.point: Size) {
     </g>
     for i, bone in figure.pelvis key i { <path class="pelvis" d={path(bone)}/> }
     <g class="skull"><Fitted fitting={figure.skull} cast={casts.skull(figure.design.skull)}/></g>
-    // The backbones go over the skull and the pelvis, so that every one can be counted.
     for i, drawn in figure.backbones key i {
-      <Backbone drawn={drawn} is_lit={lit == i} on.point={on.point(i)}/>
+      if drawn.ribs is some(pair) {
+        <Ribs pair={pair} is_lit={lit == i} on.point={on.point(i)}/>
+      }
     }
     <path class="shoulder-blade" d={path(figure.shoulder_blade)}/>
     <g class="near"><Leg drawn={figure.hind.near}/><Leg drawn={figure.front.near}/></g>
+    // The backbones go over all the rest, so that every one can be counted.
+    for i, drawn in figure.backbones key i {
+      <Backbone drawn={drawn} is_lit={lit == i} on.point={on.point(i)}/>
+    }
+  </g>
+}
+
+view Ribs(pair: RibPair, is_lit: Bool, on.point) {
+  <g class="rib-pair" class.lit={is_lit} on.pointerenter={on.point()}>
+    <path class="rib far" d={path(pair.far.outline())}/>
+    <path class="rib" d={path(pair.near.outline())}/>
   </g>
 }
 
 view Backbone(drawn: DrawnBackbone, is_lit: Bool, on.point) {
   <g class="backbone in-{drawn.bone.region.name}" class.lit={is_lit} on.pointerenter={on.point()}>
-    if drawn.ribs is some(pair) {
-      <path class="rib far" d={path(pair.far.outline())}/>
-      <path class="rib" d={path(pair.near.outline())}/>
-    }
     <path class="vertebra" d={path(drawn.outline)}/>
   </g>
 }

@@ -32,9 +32,10 @@ fn expect_each_rib_on_its_own_backbone(tab: BrowserTab, picture: Str, pairs: Siz
   expect tab.count(css("{picture} .rib")) == 2 * pairs
   groups = List.filled_by(pairs, i => "{picture} .in-neck" + " + .in-back".repeat(i + 1))
   rings = groups.map(group => places_on(tab, "{group} > .vertebra"))
-  for own, group in groups {
+  for own in 0..pairs {
+    pair = "{picture} .skull" + " + .rib-pair".repeat(own + 1)
     for rib in [".rib.far", ".rib:not(.far)"] {
-      start = places_on(tab, "{group} > {rib}")[0]
+      start = places_on(tab, "{pair} > {rib}")[0]
       for i, ring in rings { expect is_inside(start, ring) == (i == own) }
     }
   }

@@ -18,7 +18,8 @@ test "counting lights each backbone in turn, with its own ribs" {
   expect tab.is_visible("Backbone 1 of 60 is in the neck.") and tab.count(css(".lit .rib")) == 0
   wait(2250ms)
   expect tab.is_visible("Backbone 10 of 60 is in the back, with rib pair 1.")
-  expect tab.count(css(".in-neck + .lit .rib")) == 2 and tab.texts(css(".number-tag")) == ["10"]
+  expect tab.count(css(".lit")) == 2 and tab.count(css(".in-neck + .lit .vertebra")) == 1
+  expect tab.count(css(".skull + .lit .rib")) == 2 and tab.texts(css(".number-tag")) == ["10"]
   wait(20s)
   expect tab.is_visible("Backbone 60 of 60 is in the tail.") and tab.is_visible("Count backbones")
 }
@@ -45,4 +46,10 @@ test "pointing at a backbone names it" {
   tab = open_tab("/")
   tab.hover(css(".exhibit .in-hips + .in-tail"))
   expect tab.is_visible("Backbone 27 of 60 is in the tail.")
+}
+
+test "pointing at a pair of ribs names its backbone" {
+  tab = open_tab("/")
+  tab.fire_event(css(".exhibit .skull + .rib-pair + .rib-pair"), "pointerenter")
+  expect tab.is_visible("Backbone 11 of 60 is in the back, with rib pair 2.")
 }
