@@ -94,3 +94,11 @@ test "two removals can be waiting at once, and each puts back its own beast" {
   wait(1s)
   expect names(first) == ["Noodle", "Chomper"] and names(second) == names(first)
 }
+
+test "one beast that can't be read doesn't empty the hall" {
+  tab = open_with_two_beasts()
+  saved_text = tab.stored(:local, "hall") else panic("nothing was saved")
+  tab.store(:local, "hall", saved_text.replace(`"neck_bones":14`, `"neck_bones":21`))
+  tab.reload()
+  expect names(tab) == ["Chomper"]
+}
