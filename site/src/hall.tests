@@ -1,4 +1,4 @@
-import test_tabs { BrowserTab, css, open_tab, wait }
+import test_tabs { BrowserTab, css, open_blank_tab, open_tab, wait }
 import ./helpers { stretch_the_neck }
 
 with test_tabs
@@ -101,4 +101,39 @@ test "one beast that can't be read doesn't empty the hall" {
   tab.store(:local, "hall", saved_text.replace(`"neck_bones":14`, `"neck_bones":21`))
   tab.reload()
   expect names(tab) == ["Chomper"]
+}
+
+table Entry    | text: Str {
+  sound        | `{"id":#,"name":"Beast #","design":{"tail_bones":1#}}`
+  too_long     | `{"id":#,"name":"Beast #","design":{"tail_bones":99}}`
+  unknown_part | `{"id":#,"name":"Beast #","design":{"skull":"beaked"}}`
+  nameless     | `{"id":#,"design":{}}`
+  not_a_beast  | `null`
+}
+
+type Entries = List<Entry> where it.size <= 4
+
+test "every sound beast outlasts the damage around it, and the damaged save is kept" (
+  entries: Entries,
+  has_bad_count: Bool,
+) {
+  set_time_limit(5m)
+  var texts = List<Text>(), sound = List<Text>()
+  for i, entry in entries {
+    texts.push(entry.text.replace("#", "{9 - i}"))
+    if entry == :sound { sound.push("Beast {9 - i}") }
+  }
+
+  count = if has_bad_count { "1.5" } else { "10" }
+  damaged = `{"residents":[` + texts.join(",") + `],"next_id":` + count + "}"
+  tab = open_blank_tab()
+  tab.store(:local, "hall", damaged)
+  tab.visit("/")
+  expect names(tab) == sound
+  tab.click("Add to my hall")
+  tab.reload()
+  expect names(tab) == ["Megavenator bipes"] + sound
+  if sound.size < entries.size {
+    expect tab.stored_keys(:local).any(key => tab.stored(:local, key) == damaged)
+  }
 }
