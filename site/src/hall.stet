@@ -4,7 +4,7 @@ import widgets/toasts
 import ./rules/design { Design }
 import ./rules/roster { Hall, Resident }
 
-live saved = storage.slot("hall", Hall())
+live saved = storage.slot("hall", Hall(), from_text: roster.read)
 
 pub live residents = @saved.value.residents
 
