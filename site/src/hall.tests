@@ -1,5 +1,5 @@
 import test_tabs { BrowserTab, css, open_blank_tab, open_tab, wait }
-import ./helpers { stretch_the_neck }
+import ./helpers { crash_and_reopen, stretch_the_neck }
 
 with test_tabs
 
@@ -136,4 +136,10 @@ test "every sound beast outlasts the damage around it, and the damaged save is k
   if sound.size < entries.size {
     expect tab.stored_keys(:local).any(key => tab.stored(:local, key) == damaged)
   }
+}
+
+test "beasts that were just added outlast a killed browser" {
+  tab = open_with_two_beasts()
+  crash_and_reopen(tab)
+  expect names(tab) == ["Noodle", "Chomper"]
 }

@@ -1,5 +1,5 @@
 import json
-import test_tabs { BrowserTab, open_blank_tab }
+import test_tabs { BrowserTab, TabStorageArea, open_blank_tab }
 import ./rules/design { Design }
 
 // Opens the page as a child would find it who had left this beast on the bench.
@@ -14,4 +14,14 @@ pub fn open_with(design: Design) -> BrowserTab {
 pub fn stretch_the_neck(tab: BrowserTab) {
   tab.type("Neck bones", "14")
   tab.type("Length of each neck bone", "40")
+}
+
+// A browser that's killed can lose its last minute of saves, in every area but :unsent.
+pub fn crash_and_reopen(tab: BrowserTab) {
+  for area in TabStorageArea.all {
+    if area == :unsent { continue }
+    for key in tab.stored_keys(area) { tab.store(area, key, none, is_heard: false) }
+  }
+
+  tab.reload()
 }
