@@ -1,5 +1,6 @@
 import test_tabs { css, open_tab }
 import ./drawing/casts
+import ./helpers { crash_and_reopen }
 
 with test_tabs
 
@@ -71,4 +72,15 @@ test "the drawing and the plaque still agree after random play" {
   tab = open_tab("/")
   tab.run_random_steps(60)
   expect tab.texts(css(".plaque dd"))[2] == "{tab.count(css(".exhibit .vertebra"))}"
+}
+
+test "after random play, whatever outlasts a reload outlasts a killed browser too" {
+  set_time_limit(120s)
+  tab = open_tab("/")
+  for step in ["Surprise me", "Add to my hall"] { tab.click(step) }
+  tab.run_random_steps(30)
+  tab.reload()
+  kept = tab.screen()
+  crash_and_reopen(tab)
+  expect tab.screen() == kept
 }
