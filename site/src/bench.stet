@@ -6,7 +6,12 @@ import ./rules/design { Design, Dial }
 import ./rules/examples
 import ./rules/stance
 
-live saved = storage.slot("bench", Design {}, on.outside_change: forget_history())
+// Only :unsent outlasts a killed browser. An earlier version's save stands in until it has one.
+live old_save = storage.slot("bench", Design {})
+
+live saved =
+  storage.slot("bench", @old_save.value, area: :unsent, on.outside_change: forget_history())
+
 var history = undo.History<Design>.new()
 
 // One drag of a slider is one step to undo, however many values it passes.

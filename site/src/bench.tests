@@ -1,4 +1,4 @@
-import test_tabs { css, open_tab, wait }
+import test_tabs { css, open_blank_tab, open_tab, wait }
 
 with test_tabs
 
@@ -11,7 +11,7 @@ test "the beast is still there after a reload" {
 
 test "a damaged save gives the first beast" {
   tab = open_tab("/")
-  tab.store(:local, "bench", `{"tail_bones":5000}`)
+  tab.store(:unsent, "bench", `{"tail_bones":5000}`)
   tab.reload()
   expect tab.count(css(".exhibit .in-tail")) == 34
 }
@@ -67,4 +67,13 @@ test "Undo can't erase another tab's work" {
   wait(1s)
   expect first.value("Neck bones") == "12" and second.value("Tail bones") == "50"
   expect first.is_disabled("Undo")
+}
+
+test "the beast that an earlier version saved is carried over" {
+  tab = open_blank_tab()
+  tab.store(:local, "bench", `{"tail_bones":7}`)
+  tab.visit("/")
+  tab.type("Neck bones", "12")
+  tab.reload()
+  expect tab.value("Tail bones") == "7" and tab.value("Neck bones") == "12"
 }

@@ -4,7 +4,9 @@ import widgets/toasts
 import ./rules/design { Design }
 import ./rules/roster { Hall, Resident }
 
-live saved = storage.slot("hall", Hall(), from_text: roster.read)
+// Only :unsent outlasts a killed browser. An earlier version's save stands in until it has one.
+live old_save = storage.slot("hall", Hall(), from_text: roster.read)
+live saved = storage.slot("hall", @old_save.value, from_text: roster.read, area: :unsent)
 
 pub live residents = @saved.value.residents
 

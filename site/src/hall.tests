@@ -76,7 +76,7 @@ test "a beast that needs a post has one in the hall too" {
 test "a beast that's put back after the storage was cleared doesn't take a newcomer's id" {
   tab = open_with_two_beasts()
   tab.click("Remove Chomper")
-  tab.store(:local, "hall", none)
+  tab.store(:unsent, "hall", none)
   keep_as(tab, "Newcomer")
   tab.click("Put it back")
   expect names(tab).sorted() == ["Chomper", "Newcomer"]
@@ -97,8 +97,8 @@ test "two removals can be waiting at once, and each puts back its own beast" {
 
 test "one beast that can't be read doesn't empty the hall" {
   tab = open_with_two_beasts()
-  saved_text = tab.stored(:local, "hall") else panic("nothing was saved")
-  tab.store(:local, "hall", saved_text.replace(`"neck_bones":14`, `"neck_bones":21`))
+  saved_text = tab.stored(:unsent, "hall") else panic("nothing was saved")
+  tab.store(:unsent, "hall", saved_text.replace(`"neck_bones":14`, `"neck_bones":21`))
   tab.reload()
   expect names(tab) == ["Chomper"]
 }
@@ -126,15 +126,15 @@ test "every sound beast outlasts the damage around it, and the damaged save is k
 
   count = if has_bad_count { "1.5" } else { "10" }
   damaged = `{"residents":[` + texts.join(",") + `],"next_id":` + count + "}"
-  tab = open_blank_tab()
-  tab.store(:local, "hall", damaged)
-  tab.visit("/")
+  tab = open_tab("/")
+  tab.store(:unsent, "hall", damaged)
+  tab.reload()
   expect names(tab) == sound
   tab.click("Add to my hall")
   tab.reload()
   expect names(tab) == ["Megavenator bipes"] + sound
   if sound.size < entries.size {
-    expect tab.stored_keys(:local).any(key => tab.stored(:local, key) == damaged)
+    expect tab.stored_keys(:unsent).any(key => tab.stored(:unsent, key) == damaged)
   }
 }
 
@@ -142,4 +142,21 @@ test "beasts that were just added outlast a killed browser" {
   tab = open_with_two_beasts()
   crash_and_reopen(tab)
   expect names(tab) == ["Noodle", "Chomper"]
+}
+
+test "an earlier version's hall is carried over, and its beasts stay away once they're removed" {
+  tab = open_blank_tab()
+  tab.store(
+    :local,
+    "hall",
+    `{"residents":[{"id":1,"name":"Oldie","design":{"tail_bones":7}}],"next_id":2}`,
+  )
+  tab.visit("/")
+  expect names(tab) == ["Oldie"]
+  keep_as(tab, "Chomper")
+  tab.reload()
+  expect names(tab) == ["Chomper", "Oldie"]
+  for name in ["Oldie", "Chomper"] { tab.click("Remove {name}") }
+  tab.reload()
+  expect names(tab) == []
 }

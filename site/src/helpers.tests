@@ -2,7 +2,8 @@ import json
 import test_tabs { BrowserTab, TabStorageArea, open_blank_tab }
 import ./rules/design { Design }
 
-// Opens the page as a child would find it who had left this beast on the bench.
+// Opens the page as a child would find it who had left this beast on the bench. That goes by an
+// earlier version's save, since a test can't write to :unsent before the page has loaded.
 pub fn open_with(design: Design) -> BrowserTab {
   tab = open_blank_tab()
   tab.store(:local, "bench", json.encode(design))
