@@ -95,47 +95,16 @@ test "two removals can be waiting at once, and each puts back its own beast" {
   expect names(first) == ["Noodle", "Chomper"] and names(second) == names(first)
 }
 
-test "one beast that can't be read doesn't empty the hall" {
+test "one beast that can't be read doesn't empty the hall, and its save is kept" {
   tab = open_with_two_beasts()
   saved_text = tab.stored(:unsent, "hall") else panic("nothing was saved")
-  tab.store(:unsent, "hall", saved_text.replace(`"neck_bones":14`, `"neck_bones":21`))
-  tab.reload()
-  expect names(tab) == ["Chomper"]
-}
-
-table Entry    | text: Str {
-  sound        | `{"id":#,"name":"Beast #","design":{"tail_bones":1#}}`
-  too_long     | `{"id":#,"name":"Beast #","design":{"tail_bones":99}}`
-  unknown_part | `{"id":#,"name":"Beast #","design":{"skull":"beaked"}}`
-  nameless     | `{"id":#,"design":{}}`
-  not_a_beast  | `null`
-}
-
-type Entries = List<Entry> where it.size <= 4
-
-test "every sound beast outlasts the damage around it, and the damaged save is kept" (
-  entries: Entries,
-  has_bad_count: Bool,
-) {
-  set_time_limit(5m)
-  var texts = List<Text>(), sound = List<Text>()
-  for i, entry in entries {
-    texts.push(entry.text.replace("#", "{9 - i}"))
-    if entry == :sound { sound.push("Beast {9 - i}") }
-  }
-
-  count = if has_bad_count { "1.5" } else { "10" }
-  damaged = `{"residents":[` + texts.join(",") + `],"next_id":` + count + "}"
-  tab = open_tab("/")
+  damaged = saved_text.replace(`"neck_bones":14`, `"neck_bones":21`)
   tab.store(:unsent, "hall", damaged)
   tab.reload()
-  expect names(tab) == sound
-  tab.click("Add to my hall")
+  expect names(tab) == ["Chomper"]
+  keep_as(tab, "Newcomer")
   tab.reload()
-  expect names(tab) == ["Megavenator bipes"] + sound
-  if sound.size < entries.size {
-    expect tab.stored_keys(:unsent).any(key => tab.stored(:unsent, key) == damaged)
-  }
+  expect names(tab) == ["Newcomer", "Chomper"] and tab.stored(:unsent, "hall.replaced") == damaged
 }
 
 test "beasts that were just added outlast a killed browser" {

@@ -79,3 +79,25 @@ test "whatever ids were saved, no beast is lost, and another can be added" (
   hall.add("Stumpy", Design { neck_bones: 4 })
   expect signs(hall).sorted() == [("Chomper", 9), ("Noodle", 14), ("Stumpy", 4)]
 }
+
+table Entry    | text: Str {
+  sound        | `{"id":#,"name":"Beast #","design":{"neck_bones":1#}}`
+  too_long     | `{"id":#,"name":"Beast #","design":{"neck_bones":99}}`
+  unknown_part | `{"id":#,"name":"Beast #","design":{"skull":"beaked"}}`
+  nameless     | `{"id":#,"design":{}}`
+  not_a_beast  | `null`
+}
+
+type Entries = List<Entry> where it.size <= 9
+
+test "every sound beast outlasts the damage around it" (entries: Entries, has_bad_count: Bool) {
+  var texts = List<Text>(), sound = List<(Text, Int)>()
+  for i, entry in entries {
+    texts.push(entry.text.replace("#", "{9 - i}"))
+    if entry == :sound { sound.push(("Beast {9 - i}", 19 - i)) }
+  }
+
+  count = if has_bad_count { "1.5" } else { "10" }
+  damaged = `{"residents":[` + texts.join(",") + `],"next_id":` + count + "}"
+  expect read(damaged) is some(hall) and signs(hall) == sound
+}
