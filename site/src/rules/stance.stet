@@ -35,6 +35,12 @@ spec fn is_within_a_step(design: Design, millimeters: Int) -> Bool {
   -15 * leg <= 100 * millimeters <= 25 * leg
 }
 
+// How far a place is beyond a step, which is negative if it's behind one.
+spec fn beyond_a_step(design: Design, millimeters: Int) -> Int {
+  leg = 10 * design.hind_leg_length
+  max(millimeters - 25 * leg / 100, 0) + min(millimeters + 15 * leg / 100, 0)
+}
+
 spec fn balances_at(design: Design, pose: Pose, pivot: Int) -> Bool {
   lumps = flesh.weigh(design, pose, lay_out(design, pose))
   tipping(lumps, pivot) >= 0 and tipping(lumps, pivot + 1) < 0
@@ -119,6 +125,24 @@ pub fn mount(design: Design) -> Mount {
     any lean in -12..=12 { identical(result.pose, leaning(design, lean)) }
   }
 
+  // A beast that balances as it is doesn't lean, so the plaque won't call either end heavy.
+  claim if is_within_a_step(design, balance_before_leaning(design)) {
+    identical(result.pose, leaning(design, 0))
+  }
+
+  // The distance and the direction that the plaque gives are those of the pose that came closest.
+  claim if result.stance is :four_legs(fours) {
+    any lean in -12..=12 {
+      fours.miss == beyond_a_step(design, balance_in(design, leaning(design, lean)))
+    }
+  }
+
+  claim if result.stance is :four_legs(fours) {
+    every lean in -12..=12 {
+      fours.miss.abs() <= beyond_a_step(design, balance_in(design, leaning(design, lean))).abs()
+    }
+  }
+
   pose = best_two_legged_pose(design)
   gap = miss(design, pose)
   if gap == 0 { on_two_legs(design, pose) } else { on_four_legs(design, gap) }
@@ -188,9 +212,12 @@ pub fn best_two_legged_pose(design: Design) -> Pose {
     miss(design, result).abs() <= miss(design, leaning(design, lean)).abs()
   }
 
+  claim if miss(design, leaning(design, 0)) == 0 { identical(result, leaning(design, 0)) }
+
   var best = 0, least = miss(design, leaning(design, 0)).abs()
   for lean in -most_lean..=most_lean {
     invariant -most_lean <= best <= most_lean and least == miss(design, leaning(design, best)).abs()
+    invariant if miss(design, leaning(design, 0)) == 0 { best == 0 }
     invariant every tried in -most_lean..lean {
       least <= miss(design, leaning(design, tried)).abs()
     }
