@@ -14,6 +14,9 @@ fn expect_just_under(pair: LegPair, footing: Footing) {
   claw = toes.map(point => point.x).max() else panic("it has no toes")
   expect from_mm(footing.heel()).is_near(min(pair.near.ball.x, pair.far.ball.x), 0.3)
   expect from_mm(footing.toe()).is_near(claw, 0.3)
+  for leg in [pair.near, pair.far] {
+    expect leg.bones()[..6].any(bone => bone.any(point => point.y.abs() < 2.0))
+  }
 }
 
 fn is_in_the_core_of_a_bone(figure: Figure, point: Point) -> Bool {
