@@ -14,6 +14,18 @@ It's written in Stet, whose pages are experimental. It has been tried only in Ch
     stet test           # runs the tests, some of them in Chromium
     stet prove          # proves the claims
 
+## Questions for the owner
+
+- Should more beasts stand on two legs? That needs the balance point over the *middle* of the hind
+  feet, with the back raised 28° at most. So about one design in a hundred goes on all fours though
+  its label says "over the hind feet", or though its steeper four-legged pose would balance.
+  Counting the whole foot, or allowing 35°, would lift some of them.
+- Should a beast with a post keep its thick legs? One pair is sized for its whole weight and the
+  other for none, so a very long neck leaves the thighs thin. Each pair could have a least share.
+- Should Undo and "Put it back" last longer? A beast that was never added to the hall is lost if it's
+  replaced on the bench and the page is then reloaded. A removed one is lost when its notice goes,
+  after ten seconds, and an old name is lost at once. The page could keep a saved bin of them.
+
 ## The rules
 
 These are proved for every design, of the values that the page draws from, as long as the check at
@@ -24,10 +36,13 @@ run time that's described below passes.
 - **A beast stands on two legs only if its balance point is over the middle of its hind feet.** Those
   are within a step of its hips: a quarter of the leg's length forward, or 15% back.
 - It goes on four only if none of 25 poses brings that point within a step. They run from a fully
-  curled tail to a back that's raised 28°.
+  curled tail to a back that's raised 28°. The distance that it misses by is that of the closest.
+- A beast that balances as it is doesn't lean. If the plaque calls one on two legs front-heavy or
+  tail-heavy, that's the side of its hips on which it balanced before it leaned.
 - The balance point is where the estimated weights would balance on a see-saw, to the millimeter.
-- On four legs, there's a foot or a post on each side of the balance point. There's a post exactly
-  when the label says that the point is behind the feet or past them.
+- On four legs, there's a footprint or a post on each side of the balance point. There's a post
+  exactly when the label says that the point is behind the feet or past them. That the footprints
+  match the feet is only tested.
 - The legs' loads add up to the whole weight. Arms in the air carry none, and four legs share it by
   the law of the lever.
 - Each pair is sized for its own load and length, and more weight never thins a leg of the same
@@ -58,24 +73,29 @@ run time that's described below passes.
 ### Checked at run time
 
 The prover can't follow sines and powers. So each estimated weight and place is checked as it's
-rounded, and panics if it isn't a number, or is absurdly large, or if a slice of flesh weighs nothing.
-That's proved to be the only way in which mounting or posing a beast can panic. That it never happens
-is only tested, on random designs and with every slider at either end. A design is mounted and posed
-before it's saved, so one that failed wouldn't come back after a reload.
+rounded, and panics if it isn't a number, or is absurdly large, or if a slice of flesh weighs nothing
+or the hips are below the floor. That's proved to be the only way in which mounting or posing a beast
+can panic. That it never happens is only tested, on random designs and with every slider at either
+end. A design is mounted and posed before it's saved, so one that failed wouldn't come back after a
+reload.
 
 ### Only tested
 
 - The estimates of weight, where a pose puts each bone, the figure for a bone's strength, and the
   thickening of the backbones.
-- That a beast leans no further than it has to, and keeps its front feet ahead of its hind feet.
+- That a beast leans no further than it has to, and carries its front load ahead of its hind one.
+- That each footprint runs from the ball of one foot to the claws of the other.
 - That a leg reaches the place it's aimed at, that the far hind foot is on the floor too, and that a
   tucked arm is clear of it.
 - That a move comes to rest in the new stance within a second.
 - That the SVG shows those values: the backbones, each rib starting inside its own, the feet on their
-  footprints, the balance mark, and a post under the neck or the tail.
-- That the body stays above the floor and in the picture, at the visitor's scale.
+  footprints, the balance mark, and a post that reaches the bone above it.
+- That no other shape covers a backbone while the labels are off.
+- That the body stays above the floor and in the picture, at the visitor's scale. On the most extreme
+  beasts, a leg bone or the flesh dips up to 5 cm behind the floor's edge.
 - The rest of the labels, the plaque, Undo and saving.
-- That the hall's buttons act on the right beast, in two tabs too, and that reading a save loses none.
+- That the hall's buttons act on the right beast, in two tabs too, and that reading a save loses no
+  beast that can be read.
 
 ## What was decided
 
@@ -85,6 +105,12 @@ before it's saved, so one that failed wouldn't come back after a reload.
   whole weight. If its hind toes reach past its front ones, they count toward holding it up.
 - A beast that's put back in the hall returns to its old place. If the browser's storage was cleared
   meanwhile and a newcomer has that place, it goes first.
+- A saved beast that can't be read is left out of the hall, and a save that isn't even JSON is passed
+  over. The browser keeps the damaged text, as `hall.replaced` or `hall.unread`.
+- The hall and the bench are saved in Stet's `:unsent` area, which outlasts a killed browser. Earlier
+  versions used `:local`, which is read until there's a new save, and never written.
+- The backbones are painted over the near legs, and the balance sign comes off with the labels, so
+  that every backbone can be counted.
 - The picture takes about half a second to move into a new stance. The rule about two legs is about
   where it comes to rest, while the rules about backbones and ribs hold in every frame.
 - The page uses Stet's look, tabs, toasts, icons, zoomable and undo. The zoom buttons are hidden on
