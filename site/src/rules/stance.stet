@@ -9,6 +9,7 @@ import ./spine { Pose, lay_out, shoulder_socket }
 
 // The stretch of floor that a pair of feet stands on, in millimeters ahead of the hips. Their load
 // rests at `middle`. It runs back from there to the ball of one foot, and on to the other's claws.
+// Those lengths have to match the feet in drawing/figure.stet, whose tests compare them.
 pub data Footing { middle: Millimeters, behind: Size, ahead: Size }
 
 pub fn Footing.heel(self) -> Int { @middle - @behind }

@@ -119,8 +119,7 @@ pub fn reason(mount: Mount) -> Text {
 }
 
 fn reason_for_two_legs(mount: Mount) -> Text {
-  // The end that's called heavy is the one that would sink, on a see-saw with its pivot at the
-  // hips.
+  // The end that's called heavy is the one that would sink, on a see-saw that pivots at the hips.
   claim if result.starts_with("It's a little tail-heavy") {
     balance_before_leaning(mount.design) < 0
   }
