@@ -14,18 +14,6 @@ It's written in Stet, whose pages are experimental. It has been tried only in Ch
     stet test           # runs the tests, some of them in Chromium
     stet prove          # proves the claims
 
-## Questions for the owner
-
-- Should more beasts stand on two legs? That needs the balance point over the *middle* of the hind
-  feet, with the back raised 28° at most. So about one design in a hundred goes on all fours though
-  its label says "over the hind feet", or though its steeper four-legged pose would balance.
-  Counting the whole foot, or allowing 35°, would lift some of them.
-- Should a beast with a post keep its thick legs? One pair is sized for its whole weight and the
-  other for none, so a very long neck leaves the thighs thin. Each pair could have a least share.
-- Should Undo and "Put it back" last longer? A beast that was never added to the hall is lost if it's
-  replaced on the bench and the page is then reloaded. A removed one is lost when its notice goes,
-  after ten seconds, and an old name is lost at once. The page could keep a saved bin of them.
-
 ## The rules
 
 These are proved for every design, of the values that the page draws from, as long as the check at
@@ -45,8 +33,10 @@ run time that's described below passes.
   match the feet is only tested.
 - The legs' loads add up to the whole weight. Arms in the air carry none, and four legs share it by
   the law of the lever.
-- Each pair is sized for its own load and length, and more weight never thins a leg of the same
-  length.
+- **Every leg on the floor is thick enough for both its load and its least share,** and no thicker
+  than those or its length call for. The hind pair's share is half of the beast's weight, and the
+  front pair's a quarter, rounded down to the gram, with or without a post. Arms in the air have none.
+- Of two legs of the same length, the one that's built for more weight is never the thinner.
 
 **The drawing**
 
@@ -54,7 +44,7 @@ run time that's described below passes.
   order.
 - **Each pair of ribs belongs to one backbone,** and has its root at that bone's center. Every bone
   of the back has one pair, and no other bone has any.
-- Its legs have the thicknesses that their loads call for, and it has a post only where the stance
+- Its legs have the thicknesses that the stance gave them, and it has a post only where the stance
   has one.
 - At rest, its backbones lie where they were weighed, and its mark is on the balance point's plumb
   line. On two legs, its arms are tucked up and its near hind leg is aimed at the floor under that
@@ -101,12 +91,17 @@ reload.
 
 - The flesh is an oval slice around each backbone, and a cone for each leg, weighed at its socket.
   The densities and the strength of bone are picked to give believable animals. It's a toy model.
-- A beast that would tip over even on four legs gets a red post. Its legs are still sized for its
-  whole weight. If its hind toes reach past its front ones, they count toward holding it up.
+- A beast that would tip over even on four legs gets a red post. Its legs still carry its whole
+  weight. If its hind toes reach past its front ones, they count toward holding it up.
+- The plaque gives the real loads, and says so when a pair is built for a share that's more.
+- Until the page is reloaded, each beast that was removed in that tab has a "Put back" button under
+  the hall, latest first. A design has one at most, with the name that it had last, and none while
+  it's in the hall.
+- There's no saved bin. Undo and the "Put back" buttons end at a reload, and a rename is final.
 - A beast that's put back in the hall returns to its old place. If the browser's storage was cleared
   meanwhile and a newcomer has that place, it goes first.
-- A saved beast that can't be read is left out of the hall, and a save that isn't even JSON is passed
-  over. The browser keeps the damaged text, as `hall.replaced` or `hall.unread`.
+- A saved beast that can't be read is left out of the hall without a message, and a save that isn't
+  even JSON is passed over. The browser keeps the damaged text, as `hall.replaced` or `hall.unread`.
 - The hall and the bench are saved in Stet's `:unsent` area, which outlasts a killed browser. Earlier
   versions used `:local`, which is read until there's a new save, and never written.
 - The backbones are painted over the near legs, and the balance sign comes off with the labels, so
