@@ -160,7 +160,7 @@ fn shaft_width(leg: DrawnLeg) -> F64 {
   (bone[2] - bone[bone.size - 3]).length()
 }
 
-test "each leg is drawn as thick as its load calls for" (design: Design) {
+test "each leg is drawn as thick as it was built" (design: Design) {
   beast = mount(design)
   for drawn in Figure(beast).legs() {
     legs = if drawn.leg.pair == :hind { beast.hind_legs } else { beast.front_legs }

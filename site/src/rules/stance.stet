@@ -23,9 +23,14 @@ pub data AllFours { front_feet: Footing, miss: Int, prop: Int? }
 
 pub type Stance = two_legs | four_legs(AllFours)
 
-// What a pair of legs carries, in grams, and how thick its bones are, in millimeters.
-pub type Legs { pub readonly load: Size, pub readonly thickness: Size }
-  claim can_carry(@thickness, @load)
+// What a pair of legs carries and what it's built for, in grams, and how thick its bones are, in
+// millimeters.
+pub type Legs {
+  pub readonly load: Size,
+  pub readonly built_for: Size,
+  pub readonly thickness: Size,
+}
+  claim can_carry(@thickness, @load) and can_carry(@thickness, @built_for)
 
 // The claims have their own words for a step and for a balance point. Keep these apart from the
 // code's, so that one slip can't change both.
@@ -95,19 +100,29 @@ pub type Mount {
       @front_legs.load * span <= @grams * arm < (@front_legs.load + 1) * span
     }
   }
-  // Each pair is sized for its own load and its own length.
-  claim @hind_legs.thickness == thickness_for(@hind_legs.load, 10 * @design.hind_leg_length)
-  claim @front_legs.thickness == thickness_for(@front_legs.load, 10 * @design.front_leg_length)
+  // A pair on the floor is built for its load or its least share, whichever is more.
+  claim @hind_legs.built_for == max(@hind_legs.load, @grams / 2)
+  claim @front_legs.built_for
+    == if @stance is :two_legs { 0 } else { max(@front_legs.load, @grams / 4) }
+  // Each pair is as thin as that weight and its own length allow.
+  claim @hind_legs.thickness == thickness_for(@hind_legs.built_for, 10 * @design.hind_leg_length)
+  claim @front_legs.thickness == thickness_for(@front_legs.built_for, 10 * @design.front_leg_length)
 
-// Whatever else differs between two beasts, the legs that carry more are at least as thick.
+// However a beast leans or is propped up, no leg on the floor looks too thin to walk on.
+pub proof fn standing_legs_never_wither(beast: Mount) {
+  claim can_carry(beast.hind_legs.thickness, beast.grams / 2)
+  claim beast.stance is :two_legs or can_carry(beast.front_legs.thickness, beast.grams / 4)
+}
+
+// Whatever else differs between two beasts, the legs that are built for more are at least as thick.
 pub proof fn more_weight_never_thins_a_mounted_leg(a: Mount, b: Mount) {
   claim if a.design.hind_leg_length == b.design.hind_leg_length
-      and a.hind_legs.load <= b.hind_legs.load {
+      and a.hind_legs.built_for <= b.hind_legs.built_for {
     a.hind_legs.thickness <= b.hind_legs.thickness
   }
 
   claim if a.design.front_leg_length == b.design.front_leg_length
-      and a.front_legs.load <= b.front_legs.load {
+      and a.front_legs.built_for <= b.front_legs.built_for {
     a.front_legs.thickness <= b.front_legs.thickness
   }
 }
@@ -256,12 +271,12 @@ fn on_two_legs(design: Design, pose: Pose) -> Mount {
     grams,
     balance,
     hind_feet: hind_feet_for(design, pose, balance),
-    hind_legs: legs_for(grams, design.hind_leg_length),
-    front_legs: legs_for(0, design.front_leg_length),
+    hind_legs: legs_for(grams, grams / 2, design.hind_leg_length),
+    front_legs: legs_for(0, 0, design.front_leg_length),
   }
 }
 
-// A post only steadies the mount, so the legs are still sized for the whole weight.
+// A post only steadies the mount, so the legs still carry the whole weight.
 fn on_four_legs(design: Design, gap: Int) -> Mount {
   proved require 0 < gap.abs() <= 1_000_000
 
@@ -287,8 +302,8 @@ fn on_four_legs(design: Design, gap: Int) -> Mount {
     grams,
     balance,
     hind_feet,
-    hind_legs: legs_for(grams - front_load, design.hind_leg_length),
-    front_legs: legs_for(front_load, design.front_leg_length),
+    hind_legs: legs_for(grams - front_load, grams / 2, design.hind_leg_length),
+    front_legs: legs_for(front_load, grams / 4, design.front_leg_length),
   }
 }
 
@@ -315,8 +330,10 @@ fn front_feet_for(design: Design, pose: Pose) -> Footing {
   Footing { middle: to_mm(shoulder.x), behind: length * 120 / 100, ahead: length * 2 }
 }
 
-fn legs_for(load: Size, centimeters: Size) -> Legs {
+// A pair that carries little while the beast stands still would have to take more as it walked.
+fn legs_for(load: Size, least_share: Size, centimeters: Size) -> Legs {
   require centimeters <= 400
 
-  Legs { load, thickness: thickness_for(load, 10 * centimeters) }
+  built_for = max(load, least_share)
+  Legs { load, built_for, thickness: thickness_for(built_for, 10 * centimeters) }
 }

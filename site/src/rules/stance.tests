@@ -49,6 +49,26 @@ test "front legs thicken when they're stood on" {
   expect mount(long_neck).front_legs.thickness > 100
 }
 
+fn thigh_and_arm(beast: Mount) -> (Int, Int) {
+  (beast.hind_legs.thickness, beast.front_legs.thickness)
+}
+
+test "a very long neck leaves the hind legs built for half the weight, with a post or without" {
+  propped = mount(Design { neck_bones: 20, neck_bone_length: 60 })
+  expect propped.stance is :four_legs(fours) and fours.prop is not none
+  expect propped.hind_legs.load == 0 and thigh_and_arm(propped) == (156, 221)
+
+  unaided = mount(Design { neck_bones: 14, neck_bone_length: 60 })
+  expect unaided.stance is :four_legs(fours) and fours.prop is none
+  expect thigh_and_arm(unaided) == (150, 206)
+}
+
+test "a very long tail leaves the front legs built for a quarter of the weight" {
+  beast = mount(Design { tail_bones: 60, tail_bone_length: 30 })
+  expect beast.stance is :four_legs(fours) and fours.prop is not none
+  expect beast.front_legs.load == 0 and thigh_and_arm(beast) == (228, 114)
+}
+
 test "a beast that would tip over its front feet gets a post under its neck" {
   beast = mount(Design { neck_bones: 20, neck_bone_length: 60, tail_bones: 6 })
   expect beast.stance is :four_legs(fours) and fours.prop is some(x) and x > beast.balance

@@ -24,12 +24,13 @@ test "the labels weigh the parts" {
   expect detail(tab, "Skull") == "945 kg" and detail(tab, "Club") == "108 kg"
 }
 
-// Each thickness in millimeters is the square root of the pair's load in grams over 180.
+// Each thickness in millimeters is the square root of the grams that the pair is built for,
+// over 180. With the long neck, that's half of 7,495 kg for the thighs.
 test "the bones that take the weight get thicker" {
   tab = open_tab("/")
   expect detail(tab, "Thigh bone") == "19.3 cm thick" and detail(tab, "Arm bone") == "3.4 cm thick"
   stretch_the_neck(tab)
-  expect detail(tab, "Thigh bone") == "12.1 cm thick" and detail(tab, "Arm bone") == "16.5 cm thick"
+  expect detail(tab, "Thigh bone") == "14.5 cm thick" and detail(tab, "Arm bone") == "16.5 cm thick"
 }
 
 test "on two legs, the plumb line falls on the hind feet as they're drawn" {
