@@ -16,7 +16,7 @@
 .plaque dl { display: flex; flex-wrap: wrap; justify-content: space-between; gap: 0.25rem 0.75rem; }
 .plaque dl > div { display: block; }
 .plaque dd { margin: 0; font: 700 1.35rem var(--font-heading); }
-.plaque dt, .meaning, .comparison { color: var(--muted-foreground); }
+.plaque dt, .meaning, .comparison, .least-share { color: var(--muted-foreground); }
 
 .load { display: grid; grid-template-columns: 13rem 1fr; align-items: center; }
 .bar { height: 0.6rem; overflow: hidden; border-radius: 1rem; background: var(--border); }

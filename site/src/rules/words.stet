@@ -81,6 +81,23 @@ pub fn verdict(mount: Mount) -> Str {
   if mount.stance is :two_legs { "Stands on two legs" } else { "Stands on four legs" }
 }
 
+// Explains a pair of legs that's thicker than its load would suggest.
+pub fn least_share(mount: Mount) -> Str? {
+  spec hind_carry_less = mount.hind_legs.load < mount.grams / 2
+  spec front_carry_less = mount.stance is :four_legs(_) and mount.front_legs.load < mount.grams / 4
+  claim (result == "Its hind legs are still built for half its weight.") == hind_carry_less
+  claim (result == "Its front legs are still built for a quarter of its weight.") == front_carry_less
+  claim (result is none) == not (hind_carry_less or front_carry_less)
+
+  if mount.hind_legs.built_for > mount.hind_legs.load {
+    "Its hind legs are still built for half its weight."
+  } else if mount.front_legs.built_for > mount.front_legs.load {
+    "Its front legs are still built for a quarter of its weight."
+  } else {
+    none
+  }
+}
+
 pub fn balance_place(mount: Mount) -> Str {
   spec is_on_hind_feet =
     -mount.hind_feet.behind <= mount.balance - mount.hind_feet.middle <= mount.hind_feet.ahead

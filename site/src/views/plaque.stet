@@ -37,6 +37,7 @@ pub view Plaque(mount: Mount) {
         percent={100 * mount.hind_legs.load / mount.grams}
       />
       <Load label="Front legs" kg={@front_kg} percent={100 * mount.front_legs.load / mount.grams}/>
+      if words.least_share(mount) is some(sentence) { <p class="least-share">{sentence}</p> }
     </div>
   </section>
 }

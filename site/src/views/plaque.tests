@@ -53,3 +53,33 @@ test "the two loads add up to the weight, even when both would round down" {
   expect tab.texts(css(".plaque dd"))[3] == "3,183 kg"
   expect tab.texts(css(".load b")) == ["2,127 kg", "1,056 kg"]
 }
+
+const built_for_half = "Its hind legs are still built for half its weight."
+
+test "the plaque gives the real loads, and says that idle hind legs are built for more" {
+  tab = open_tab("/")
+  expect tab.count(css(".least-share")) == 0
+  tab.type("Neck bones", "20")
+  tab.type("Length of each neck bone", "60")
+  expect tab.texts(css(".plaque dd"))[3] == "8,747 kg"
+  expect tab.texts(css(".load, .least-share"))
+    == ["Hind legs carry nothing", "Front legs carry 8,747 kg", built_for_half]
+  tab.type("Neck bones", "14")
+  expect tab.texts(css(".load b, .least-share")) == ["410 kg", "7,632 kg", built_for_half]
+}
+
+test "the plaque says that idle front legs are built for more" {
+  tab = open_tab("/")
+  tab.type("Tail bones", "60")
+  tab.type("Length of each tail bone", "30")
+  expect tab.texts(css(".load, .least-share"))[1..]
+    == ["Front legs carry nothing", "Its front legs are still built for a quarter of its weight."]
+}
+
+test "a pair that carries just over its share needs no explaining" {
+  tab = open_tab("/")
+  for step in ["Ideas", "Three horns"] { tab.click(step) }
+  expect tab.texts(css(".load b, .least-share")) == ["2,410 kg", "4,051 kg", built_for_half]
+  tab.click("Plate back")
+  expect tab.texts(css(".load b, .least-share")) == ["4,032 kg", "1,356 kg"]
+}
