@@ -1,6 +1,11 @@
 import json
 import test_tabs { BrowserTab, TabStorageArea, open_blank_tab }
 import ./rules/design { Design }
+import ./rules/examples
+
+pub fn idea(label: Str) -> Design {
+  examples.all.first_where(it => it.label == label)?.design else panic("there's no such idea")
+}
 
 // Opens the page as a child would find it who had left this beast on the bench. That goes by an
 // earlier version's save, since a test can't write to :unsent before the page has loaded.

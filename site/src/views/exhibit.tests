@@ -1,5 +1,5 @@
 import test_tabs { BoundingBox, BrowserTab, css, open_tab, wait }
-import ../helpers { open_with, stretch_the_neck }
+import ../helpers { idea, open_with, stretch_the_neck }
 import ../rules/design { Design }
 
 with test_tabs
@@ -64,6 +64,43 @@ test "a plumb line that falls on the front footprint is labeled so, and needs no
   hands = tab.bounding_boxes(css(".footprint"))[1]
   expect hands.x < plumb_line(tab) < hands.x + hands.width
   expect detail(tab, "Balance point") == "over the front feet" and tab.count(css(".post")) == 0
+}
+
+const needs_the_middle = "Two legs need it over the middle of the hind feet."
+
+const on_its_heels = Design { ..idea("Plate back"), back_bones: 13, tail_bones: 60 }
+
+const on_its_toes = Design {
+  ..idea("Little runner"),
+  skull_length: 110,
+  neck_bones: 20,
+  hind_leg_length: 221,
+}
+
+test "on four legs, a point on the back of the hind feet is labeled so, and explained" {
+  tab = open_with(on_its_heels)
+  expect tab.is_visible("Stands on four legs") and tab.count(css(".post")) == 0
+  expect ["Balance point", "Thigh bone", "Arm bone"].map(title => detail(tab, title))
+    == ["back of the hind feet", "18.5 cm thick", "9.3 cm thick"]
+  expect tab.has_text(css(".reason"), "is 3 cm too far back for two legs")
+  expect tab.has_text(css(".reason"), needs_the_middle)
+}
+
+test "on four legs, a point on the front of the hind feet is labeled so, and explained" {
+  tab = open_with(on_its_toes)
+  expect tab.is_visible("Stands on four legs")
+  expect ["Balance point", "Thigh bone"].map(title => detail(tab, title))
+    == ["front of the hind feet", "6.9 cm thick"]
+  expect tab.has_text(css(".reason"), "is 2 cm too far forward for two legs")
+  expect tab.has_text(css(".reason"), needs_the_middle)
+  expect tab.texts(css(".load b, .least-share"))
+    == ["129 kg", "417 kg", "Its hind legs are still built for half its weight."]
+}
+
+test "a beast whose point is behind its feet isn't told about their middle" {
+  tab = open_with(Design { tail_bones: 60, tail_bone_length: 30 })
+  expect detail(tab, "Balance point") == "behind the feet" and tab.count(css(".post")) == 1
+  expect tab.has_text(css(".reason"), "too far back") and not tab.has_text(css(".reason"), "middle")
 }
 
 const barely_tail_heavy = Design {
