@@ -86,7 +86,8 @@ pub fn least_share(mount: Mount) -> Str? {
   spec hind_carry_less = mount.hind_legs.load < mount.grams / 2
   spec front_carry_less = mount.stance is :four_legs(_) and mount.front_legs.load < mount.grams / 4
   claim (result == "Its hind legs are still built for half its weight.") == hind_carry_less
-  claim (result == "Its front legs are still built for a quarter of its weight.") == front_carry_less
+  claim (result == "Its front legs are still built for a quarter of its weight.")
+    == front_carry_less
   claim (result is none) == not (hind_carry_less or front_carry_less)
 
   if mount.hind_legs.built_for > mount.hind_legs.load {
@@ -99,9 +100,15 @@ pub fn least_share(mount: Mount) -> Str? {
 }
 
 pub fn balance_place(mount: Mount) -> Str {
-  spec is_on_hind_feet =
-    -mount.hind_feet.behind <= mount.balance - mount.hind_feet.middle <= mount.hind_feet.ahead
-  claim (result == "over the hind feet") == is_on_hind_feet
+  // The label never contradicts the plaque's verdict.
+  claim (result == "over the hind feet") == (mount.stance is :two_legs)
+
+  spec is_on_four = mount.stance is :four_legs(_)
+  spec past_middle = mount.balance - mount.hind_feet.middle
+  claim (result == "front of the hind feet")
+    == (is_on_four and 0 < past_middle <= mount.hind_feet.ahead)
+  claim (result == "back of the hind feet")
+    == (is_on_four and -mount.hind_feet.behind <= past_middle <= 0)
 
   // The label and the post never disagree about whether the beast would tip.
   claim (result == "behind the feet" or result == "past the feet")

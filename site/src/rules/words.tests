@@ -79,3 +79,16 @@ test "a backbone is named by its own region and rib pair, on both sides of each 
     "none",
   ]
 }
+
+// Few designs have their balance point on the hind feet, so each is tried with many tails.
+test "the plaque asks for the middle of the hind feet just when four legs have the point on them" (
+  design: Design,
+) {
+  set_time_limit(2m)
+  for tail_bones in 6..=60 by 6 {
+    beast = mount(Design { ..design, tail_bones })
+    is_on_them = beast.hind_feet.heel() <= beast.balance <= beast.hind_feet.toe()
+    expect reason(beast).contains("Two legs need it over the middle of the hind feet.")
+      == (is_on_them and beast.stance is :four_legs(_))
+  }
+}
