@@ -31,6 +31,9 @@ run time that's described below passes.
 - On four legs, there's a footprint or a post on each side of the balance point. There's a post
   exactly when the label says that the point is behind the feet or past them. That the footprints
   match the feet is only tested.
+- **The label says "over the hind feet" exactly when the beast stands on two legs.** On four, a point
+  on that footprint is at the "front of the hind feet" if it's ahead of the middle, and else at the
+  "back of the hind feet".
 - The legs' loads add up to the whole weight. Arms in the air carry none, and four legs share it by
   the law of the lever.
 - **Every leg on the floor is thick enough for both its load and its least share,** and no thicker

@@ -114,27 +114,28 @@ pub fn balance_place(mount: Mount) -> Str {
   claim (result == "behind the feet" or result == "past the feet")
     == (mount.stance is :four_legs(fours) and fours.prop is not none)
 
+  :four_legs(fours) = mount.stance else return "over the hind feet"
   if mount.balance < mount.hind_feet.heel() { return "behind the feet" }
-  if mount.balance > mount.hind_feet.toe() and mount.stance is :four_legs(fours) {
-    if mount.balance < fours.front_feet.heel() { return "between the feet" }
-    return if mount.balance > fours.front_feet.toe() {
-      "past the feet"
-    } else {
-      "over the front feet"
-    }
-  }
-
-  "over the hind feet"
+  if mount.balance <= mount.hind_feet.middle { return "back of the hind feet" }
+  if mount.balance <= mount.hind_feet.toe() { return "front of the hind feet" }
+  if mount.balance < fours.front_feet.heel() { return "between the feet" }
+  if mount.balance <= fours.front_feet.toe() { "over the front feet" } else { "past the feet" }
 }
 
 // Says why it stands as it does, and what would change that.
 pub fn reason(mount: Mount) -> Text {
   :four_legs(fours) = mount.stance else return reason_for_two_legs(mount)
   gap = "{fours.miss.abs().ceil_div(10)} cm"
-  why = if fours.miss > 0 {
-    "Even rearing up, its balance point is {gap} too far forward for two legs. Try a longer tail or a shorter neck."
+  hint = if mount.hind_feet.heel() <= mount.balance <= mount.hind_feet.toe() {
+    " Two legs need it over the middle of the hind feet."
   } else {
-    "Its balance point is {gap} too far back for two legs. Try a shorter tail or a heavier skull."
+    ""
+  }
+
+  why = if fours.miss > 0 {
+    "Even rearing up, its balance point is {gap} too far forward for two legs.{hint} Try a longer tail or a shorter neck."
+  } else {
+    "Its balance point is {gap} too far back for two legs.{hint} Try a shorter tail or a heavier skull."
   }
 
   post = fours.prop else return why

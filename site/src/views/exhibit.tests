@@ -137,13 +137,17 @@ const barely_front_heavy = Design {
   front_leg_length: 400,
 }
 
-test "a plumb line that falls on a far foot is labeled as over the feet, and needs no post" {
-  (design, pair) = each((barely_tail_heavy, "hind"), (barely_front_heavy, "front"))
+test "a plumb line that falls on a far foot is labeled as on those feet, and needs no post" {
+  (design, pair, label) = each(
+    (barely_tail_heavy, "hind", "back of the hind feet"),
+    (barely_front_heavy, "front", "over the front feet"),
+  )
+
   tab = open_with(design)
   plumb = plumb_line(tab)
   toes = tab.bounding_boxes(css(".exhibit .far .leg-{pair} > :nth-child(-n + 6)"))
   expect toes.any(it => it.x < plumb < it.x + it.width)
-  expect detail(tab, "Balance point") == "over the {pair} feet" and tab.count(css(".post")) == 0
+  expect detail(tab, "Balance point") == label and tab.count(css(".post")) == 0
 }
 
 test "a plumb line behind the feet is labeled so, and a post runs from the floor to the tail" {
