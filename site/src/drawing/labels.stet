@@ -8,8 +8,11 @@ import ./camera { Camera, Extent, floor, visitor_height, width }
 import ./figure { Figure }
 import ./limbs { DrawnLeg }
 
-// Each label has this much of its row to itself.
-const label_width = 168.0
+// Each label has this much of its row to itself. A row that has a long detail, such as "front of
+// the hind feet", needs more in the large type of a small screen.
+fn label_width(notes: [Note]) -> F64 {
+  if notes.any(note => note.detail.size > 20) { 230.0 } else { 168.0 }
+}
 
 // A note points at a place on the skeleton.
 data Note { title: Text, detail: Text, target: Point }
@@ -88,7 +91,7 @@ fn leg_note(title: Str, legs: Legs, drawn: DrawnLeg) -> Note {
 
 fn row(notes: [Note], camera: Camera, text_y: F64, line_y: F64) -> List<Label> {
   sorted = notes.sorted_by(note => note.target.x)
-  places = spread(sorted.map(note => camera.project(note.target).x))
+  places = spread(sorted.map(note => camera.project(note.target).x), label_width(notes))
   List.filled_by(sorted.size, i => Label {
     title: sorted[i].title,
     detail: sorted[i].detail,
@@ -100,22 +103,23 @@ fn row(notes: [Note], camera: Camera, text_y: F64, line_y: F64) -> List<Label> {
 
 // Pushing a crowd of labels to the right, and then to the left, gives two ways to part them.
 // Halfway between the two, the crowd stays centered on what it points at.
-fn spread(wanted: [F64]) -> List<F64> {
-  (rightward, leftward) = (push_left(push_right(wanted)), push_right(push_left(wanted)))
+fn spread(wanted: [F64], room: F64) -> List<F64> {
+  rightward = push_left(push_right(wanted, room), room)
+  leftward = push_right(push_left(wanted, room), room)
   List.filled_by(wanted.size, i => (rightward[i] + leftward[i]) / 2.0)
 }
 
-fn push_right(places: [F64]) -> List<F64> {
+fn push_right(places: [F64], room: F64) -> List<F64> {
   claim result.size == places.size
 
   var pushed = List<F64>()
   for place in places {
-    pushed.push(max(place, (pushed.last() else (-0.5 * label_width)) + label_width))
+    pushed.push(max(place, (pushed.last() else (-0.5 * room)) + room))
   }
 
   pushed
 }
 
-fn push_left(places: [F64]) -> List<F64> { mirrored(push_right(mirrored(places))) }
+fn push_left(places: [F64], room: F64) -> List<F64> { mirrored(push_right(mirrored(places), room)) }
 
 fn mirrored(places: [F64]) -> List<F64> { places.reversed().map(x => width - x) }

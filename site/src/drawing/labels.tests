@@ -2,7 +2,7 @@ import ../rules/design { Design }
 import ../rules/stance
 
 test "a crowd of labels parts around its middle, and a lone one stays put" {
-  expect spread([400.0, 400.0, 400.0, 1000.0]) == [242.0, 410.0, 578.0, 1000.0]
+  expect spread([400.0, 400.0, 400.0, 1000.0], 168.0) == [242.0, 410.0, 578.0, 1000.0]
 }
 
 test "labels never overlap or leave the picture" (design: Design) {

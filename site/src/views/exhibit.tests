@@ -97,6 +97,23 @@ test "on four legs, a point on the front of the hind feet is labeled so, and exp
     == ["129 kg", "417 kg", "Its hind legs are still built for half its weight."]
 }
 
+test "those long labels keep clear of their neighbors and the picture's edges, on any screen" {
+  tab = open_with(each(on_its_heels, on_its_toes))
+  for window_width in [360, 1000, 1280] {
+    tab.resize(window_width, 800)
+    picture = tab.bounding_box(css(".exhibit"))
+    below = tab.count(css(".caption")) - 5
+    var edge = picture.x
+    for words in tab.bounding_boxes(css(".caption .detail"))[below..] {
+      // That's two or three spaces of their type.
+      expect words.x - edge > picture.width / 80.0
+      edge = words.x + words.width
+    }
+
+    expect edge < picture.x + picture.width
+  }
+}
+
 test "a beast whose point is behind its feet isn't told about their middle" {
   tab = open_with(Design { tail_bones: 60, tail_bone_length: 30 })
   expect detail(tab, "Balance point") == "behind the feet" and tab.count(css(".post")) == 1
