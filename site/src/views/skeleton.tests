@@ -1,6 +1,6 @@
 // These read the painted paths, and not the values that they were painted from.
 import test_tabs { BoundingBox, BrowserTab, css, open_tab, wait }
-import ../helpers { open_with, stretch_the_neck }
+import ../helpers { idea, open_with, stretch_the_neck }
 import ../rules/design { Design }
 import ../rules/point { Point }
 
@@ -129,30 +129,41 @@ fn covers(outer: BoundingBox, inner: BoundingBox) -> Bool {
     and inner.y + inner.height <= outer.y + outer.height
 }
 
-fn backbones_under(tab: BrowserTab, selector: Str) -> Int {
-  shapes = tab.bounding_boxes(css(selector))
+// Counts the backbones that lie within a shape that's painted later. A label's line is too thin to
+// hide one.
+fn hidden_backbones(tab: BrowserTab) -> Int {
+  later = ".exhibit :is(.backbone, :has(.backbone)) ~ :not(.backbone)"
+  on_top = css(":is({later}, {later} *):not(g, line)")
+  if tab.count(on_top) == 0 { return 0 }
+
+  shapes = tab.bounding_boxes(on_top)
   tab.bounding_boxes(css(".exhibit .vertebra")).count(bone => shapes.any(it => covers(it, bone)))
 }
 
-test "taking the labels off shows the backbones that were under the balance mark" {
-  tab = open_with(Design {
-    skull: :crested,
-    tail_tip: :spiked,
-    skull_length: 59,
-    neck_bones: 20,
-    neck_bone_length: 59,
-    back_bones: 11,
-    back_bone_length: 10,
-    rib_length: 111,
-    tail_bones: 30,
-    tail_bone_length: 27,
-    hind_leg_length: 131,
-    front_leg_length: 333,
-  })
+const balanced_on_its_spine = Design {
+  skull: :crested,
+  tail_tip: :spiked,
+  skull_length: 59,
+  neck_bones: 20,
+  neck_bone_length: 59,
+  back_bones: 11,
+  back_bone_length: 10,
+  rib_length: 111,
+  tail_bones: 30,
+  tail_bone_length: 27,
+  hind_leg_length: 131,
+  front_leg_length: 333,
+}
 
-  expect backbones_under(tab, ".balance > *") >= 5
+const with_tiny_bones = Design { ..idea("Little runner"), tail_bones: 60, tail_bone_length: 30 }
+
+test "neither the balance sign nor a label's dot hides small backbones" {
+  (design, count) = each((balanced_on_its_spine, 66), (with_tiny_bones, 80))
+  tab = open_with(design)
+  expect tab.count(css(".exhibit .vertebra")) == count and tab.is_visible(css(".balance circle"))
+  expect hidden_backbones(tab) == 0
   tab.click("Labels")
-  expect backbones_under(tab, ".balance > *") == 0
+  expect hidden_backbones(tab) == 0 and tab.count(css(".balance circle")) == 0
 }
 
 test "with the labels off, nothing that's painted later covers a backbone" (design: Design) {
@@ -160,6 +171,5 @@ test "with the labels off, nothing that's painted later covers a backbone" (desi
   tab = open_with(design)
   tab.click("Labels")
   tab.click("Flesh")
-  later = ".exhibit :is(.backbone, :has(.backbone)) ~ :not(.backbone)"
-  expect backbones_under(tab, ":is({later}, {later} *):not(g)") == 0
+  expect hidden_backbones(tab) == 0
 }
