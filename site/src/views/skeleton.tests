@@ -140,6 +140,16 @@ fn hidden_backbones(tab: BrowserTab) -> Int {
   tab.bounding_boxes(css(".exhibit .vertebra")).count(bone => shapes.any(it => covers(it, bone)))
 }
 
+// It's whole, on its plumb line, and above the floor. No backbone touches it, over or under.
+fn expect_the_sign_in_plain_sight(tab: BrowserTab) {
+  sign = tab.bounding_box(css(".balance circle"))
+  (x, y) = (sign.x + sign.width / 2.0, sign.y + sign.height / 2.0)
+  line = tab.bounding_box(css(".plumb-line"))
+  expect x.is_near(line.x + line.width / 2.0, 0.1) and line.y - 0.1 < y < line.y + line.height + 0.1
+  expect covers(tab.bounding_box(css(".exhibit")), sign)
+  expect not tab.bounding_boxes(css(".exhibit .vertebra")).any(bone => bone.overlaps(sign))
+}
+
 const balanced_on_its_spine = Design {
   skull: :crested,
   tail_tip: :spiked,
@@ -160,16 +170,20 @@ const with_tiny_bones = Design { ..idea("Little runner"), tail_bones: 60, tail_b
 test "neither the balance sign nor a label's dot hides small backbones" {
   (design, count) = each((balanced_on_its_spine, 66), (with_tiny_bones, 80))
   tab = open_with(design)
-  expect tab.count(css(".exhibit .vertebra")) == count and tab.is_visible(css(".balance circle"))
-  expect hidden_backbones(tab) == 0
+  expect tab.count(css(".exhibit .vertebra")) == count and hidden_backbones(tab) == 0
+  expect_the_sign_in_plain_sight(tab)
   tab.click("Labels")
   expect hidden_backbones(tab) == 0 and tab.count(css(".balance circle")) == 0
 }
 
-test "with the labels off, nothing that's painted later covers a backbone" (design: Design) {
+test "any design shows each backbone and the sign, with labels and flesh or without" (
+  design: Design,
+) {
   set_time_limit(10m)
   tab = open_with(design)
-  tab.click("Labels")
   tab.click("Flesh")
+  expect hidden_backbones(tab) == 0
+  expect_the_sign_in_plain_sight(tab)
+  tab.click("Labels")
   expect hidden_backbones(tab) == 0
 }
