@@ -83,7 +83,8 @@ reload.
 - That a move comes to rest in the new stance within a second.
 - That the SVG shows those values: the backbones, each rib starting inside its own, the feet on their
   footprints, the balance mark, and a post that reaches the bone above it.
-- That no other shape covers a backbone while the labels are off.
+- **That no shape but the number tag covers a backbone, with the labels on or off,** and that the
+  balance sign is on its plumb line and clear of the backbones.
 - That the body stays above the floor and in the picture, at the visitor's scale. On the most extreme
   beasts, a leg bone or the flesh dips up to 5 cm behind the floor's edge.
 - The rest of the labels, the plaque, Undo and saving.
@@ -107,8 +108,9 @@ reload.
   even JSON is passed over. The browser keeps the damaged text, as `hall.replaced` or `hall.unread`.
 - The hall and the bench are saved in Stet's `:unsent` area, which outlasts a killed browser. Earlier
   versions used `:local`, which is read until there's a new save, and never written.
-- The backbones are painted over the near legs, and the balance sign comes off with the labels, so
-  that every backbone can be counted.
+- The backbones are painted over the near legs, the labels and the plumb line, so that every one can
+  be counted. Where the spine is in its way, the balance sign slides up or down its plumb line. It
+  comes off with the labels.
 - The picture takes about half a second to move into a new stance. The rule about two legs is about
   where it comes to rest, while the rules about backbones and ribs hold in every frame.
 - The page uses Stet's look, tabs, toasts, icons, zoomable and undo. The zoom buttons are hidden on

@@ -1,5 +1,5 @@
 import json
-import test_tabs { BrowserTab, TabStorageArea, open_blank_tab }
+import test_tabs { BrowserTab, TabStorageArea, css, open_blank_tab }
 import ./rules/design { Design }
 import ./rules/examples
 
@@ -30,4 +30,12 @@ pub fn crash_and_reopen(tab: BrowserTab) {
   }
 
   tab.reload()
+}
+
+// The skeleton's width and height in pixels. Its backbones are painted apart from its other bones.
+pub fn skeleton_size(tab: BrowserTab) -> (F64, F64) {
+  [a, b] = tab.bounding_boxes(css(".exhibit .bones")) else panic("it isn't in two parts")
+  width = max(a.x + a.width, b.x + b.width) - min(a.x, b.x)
+  height = max(a.y + a.height, b.y + b.height) - min(a.y, b.y)
+  (width, height)
 }

@@ -46,6 +46,11 @@ pub fn draw(design: Design, spine: [Backbone], lumps: [Lump]) -> List<DrawnBackb
   drawings
 }
 
+// The tip of its blade, whichever way the bone slopes.
+pub fn DrawnBackbone.crest(self) -> Point {
+  @outline.max_by(point => point.turned(-@bone.angle).y) else panic("a backbone has no outline")
+}
+
 pub fn Rib.outline(self) -> Outline {
   ribbon([(@root, 1.3 * @width), (@bend, 1.2 * @width), (@belly, @width), (@tip, 0.25 * @width)])
 }

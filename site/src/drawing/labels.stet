@@ -67,13 +67,10 @@ fn notes_below(mount: Mount, figure: Figure, extent: Extent) -> List<Note> {
   ]
 }
 
+// The backbones are painted over the labels, so the dot goes on the edge of one, where it shows.
 fn region_note(figure: Figure, region: Region) -> Note {
   bones = figure.backbones.filter(drawn => drawn.bone.region == region)
-  Note {
-    title: region.label,
-    detail: "{bones.size} bones",
-    target: bones[bones.size / 2].bone.center,
-  }
+  Note { title: region.label, detail: "{bones.size} bones", target: bones[bones.size / 2].crest() }
 }
 
 fn weight_note(title: Str, mount: Mount, part: Part, target: Point) -> Note {

@@ -1,4 +1,5 @@
 // The picture of the mounted skeleton.
+import ../drawing/balance_sign
 import ../drawing/camera { Camera, Extent, floor, height, width }
 import ../drawing/figure { Figure }
 import ../drawing/labels
@@ -7,7 +8,7 @@ import ../rules/stance { Mount }
 import ../rules/words
 import ./markers { BalancePoint, Caption, Footprint, NumberTag, Ruler }
 import ./scenery { Floor, Room, Visitor }
-import ./skeleton { Flesh, Skeleton }
+import ./skeleton { Backbones, Flesh, OtherBones }
 
 pub view Exhibit(mount: Mount, shows_flesh: Bool, shows_labels: Bool, lit: Size?, on.point: Size) {
   var posture = Posture(mount)
@@ -15,6 +16,7 @@ pub view Exhibit(mount: Mount, shows_flesh: Bool, shows_labels: Bool, lit: Size?
   live figure = Figure.posed(mount, @posture)
   live extent = Extent(@figure)
   live camera = Camera(@extent)
+  live in_centimeters = "translate({@camera.hips} {floor}) scale({@camera.scale})"
   live captions = labels.arrange(mount, @figure, @camera)
   live spoken = @captions.map(label => "{label.title}: {label.detail}.").join(" ")
 
@@ -41,9 +43,9 @@ pub view Exhibit(mount: Mount, shows_flesh: Bool, shows_labels: Bool, lit: Size?
     aria-label="The mounted skeleton. {words.verdict(mount)}. {@spoken}"
   >
     <Room/>
-    <g transform="translate({@camera.hips} {floor}) scale({@camera.scale})">
+    <g transform={@in_centimeters}>
       if shows_flesh { <Flesh figure={@figure}/> }
-      <Skeleton figure={@figure} lit={lit} on.point={on.point(value)}/>
+      <OtherBones figure={@figure} lit={lit} on.point={on.point(value)}/>
       <Visitor x={@extent.visitor_x()}/>
     </g>
     <Floor/>
@@ -53,7 +55,15 @@ pub view Exhibit(mount: Mount, shows_flesh: Bool, shows_labels: Bool, lit: Size?
       <Footprint footing={fours.front_feet} camera={@camera}/>
     }
     for label in @captions if shows_labels { <Caption label={label}/> }
-    <BalancePoint place={@camera.project(@figure.balance)} shows_sign={shows_labels}/>
+    <BalancePoint
+      place={@camera.project(@figure.balance)}
+      sign={if shows_labels { balance_sign.place(@figure, @camera) } else { none }}
+    />
+    // Only the number tag may come after the backbones, since anything there could hide a small
+    // one.
+    <g transform={@in_centimeters}>
+      <Backbones figure={@figure} lit={lit} on.point={on.point(value)}/>
+    </g>
     if lit is some(index) and @figure.backbones.get(index) is some(drawn) {
       <NumberTag number={index + 1} place={@camera.project(drawn.bone.center)}/>
     }

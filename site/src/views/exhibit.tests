@@ -1,5 +1,5 @@
 import test_tabs { BoundingBox, BrowserTab, css, open_tab, wait }
-import ../helpers { idea, open_with, stretch_the_neck }
+import ../helpers { idea, open_with, skeleton_size, stretch_the_neck }
 import ../rules/design { Design }
 
 with test_tabs
@@ -205,8 +205,9 @@ test "the visitor, the ruler and the skeleton are at one scale" {
   tab = open_tab("/")
   meter = tab.bounding_box(css(".ruler path")).width
   expect (tab.bounding_box(css(".exhibit .visitor")).height / meter).is_near(1.4, 0.03)
-  expect (tab.bounding_box(css(".exhibit .bones")).width / meter).is_near(11.8, 0.1)
-  expect (tab.bounding_box(css(".exhibit .bones")).height / meter).is_near(4.2, 0.1)
+  (length, tallness) = skeleton_size(tab)
+  expect (length / meter).is_near(11.8, 0.1)
+  expect (tallness / meter).is_near(4.2, 0.1)
 }
 
 test "a post appears only under a beast that needs one" {

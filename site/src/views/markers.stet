@@ -1,4 +1,5 @@
 // What the museum adds to the skeleton, in the picture's units.
+import ../drawing/balance_sign { arrow_height, radius }
 import ../drawing/camera { Camera, floor, width }
 import ../drawing/labels { Label }
 import ../rules/point { Point, from_mm }
@@ -20,15 +21,19 @@ pub view NumberTag(number: Int, place: Point) {
   </g>
 }
 
-// The engineer's sign for a center of gravity, with a plumb line down to the floor. The sign can
-// cover several small backbones, so it comes off with the labels.
-pub view BalancePoint(place: Point, shows_sign: Bool) {
-  <g class="balance" transform="translate({place.x} {place.y})">
-    <path class="plumb-line" d="M0 0V{floor - place.y - 14.0}"/>
-    <path d="M0 {floor - place.y}l-7-15h14Z"/>
-    if shows_sign {
-      <circle r="12"/>
-      <path d="M0 0h12A12 12 0 0 0 0-12V12A12 12 0 0 1-12 0Z"/>
+// The engineer's sign for a center of gravity, with a plumb line down to the floor. The line runs
+// through both the point and the sign, which may have slid along it.
+pub view BalancePoint(place: Point, sign: Point?) {
+  live top = min(place.y, sign?.y else place.y)
+
+  <g class="balance">
+    <path class="plumb-line" d="M{place.x} {@top}V{floor - arrow_height + 1.0}"/>
+    <path d="M{place.x} {floor}l-7 {-arrow_height}h14Z"/>
+    if sign is some(center) {
+      <g transform="translate({center.x} {center.y})">
+        <circle r={radius}/>
+        <path d="M0 0h1A1 1 0 0 0 0-1V1A1 1 0 0 1-1 0Z" transform="scale({radius})"/>
+      </g>
     }
   </g>
 }

@@ -1,5 +1,5 @@
 import test_tabs { css, open_tab, wait }
-import ../helpers { stretch_the_neck }
+import ../helpers { skeleton_size, stretch_the_neck }
 import ../rules/parts { Skull }
 
 with test_tabs
@@ -37,8 +37,7 @@ test "the height on the plaque is that of the drawing, whatever the skull" {
   for skull in Skull.all {
     tab.click(skull.label)
     wait(1s)
-    drawn =
-      tab.bounding_box(css(".exhibit .bones")).height / tab.bounding_box(css(".ruler path")).width
+    drawn = skeleton_size(tab).1 / tab.bounding_box(css(".ruler path")).width
     written = tab.texts(css(".plaque dd"))[1].cut(' ').0.to_float() else panic("no height")
 
     // The plaque rounds by up to 5 cm. The browser measures a tilted skull by its tilted box, whose

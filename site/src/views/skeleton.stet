@@ -7,8 +7,13 @@ import ../drawing/outline { coordinates, path }
 import ../drawing/silhouette
 import ../rules/fittings { Fitting }
 
+pub view Skeleton(figure: Figure) {
+  <OtherBones figure={figure}/>
+  <Backbones figure={figure}/>
+}
+
 // `lit` and `on.point` name a backbone by its index.
-pub view Skeleton(figure: Figure, lit: Size? = none, on.point: Size) {
+pub view OtherBones(figure: Figure, lit: Size? = none, on.point: Size) {
   if figure.post_top() is some(top) {
     <path class="post" d="M{coordinates(top)}V-3h-25h50"/>
   }
@@ -31,7 +36,12 @@ pub view Skeleton(figure: Figure, lit: Size? = none, on.point: Size) {
     }
     <path class="shoulder-blade" d={path(figure.shoulder_blade)}/>
     <g class="near"><Leg drawn={figure.hind.near}/><Leg drawn={figure.front.near}/></g>
-    // The backbones go over all the rest, so that every one can be counted.
+  </g>
+}
+
+// These go over all the rest, so that every one can be counted.
+pub view Backbones(figure: Figure, lit: Size? = none, on.point: Size) {
+  <g class="bones">
     for i, drawn in figure.backbones key i {
       <Backbone drawn={drawn} is_lit={lit == i} on.point={on.point(i)}/>
     }

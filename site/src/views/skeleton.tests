@@ -70,7 +70,7 @@ test "every backbone is painted in a place of its own, from the head to the tail
 fn bones_in(tab: BrowserTab, region: Str, count: Size) -> List<List<Point>> {
   List.filled_by(
     count,
-    i => places_on(tab, ".exhibit :not({region}){" + {region}".repeat(i + 1)} > .vertebra"),
+    i => places_on(tab, ".exhibit {region}:not({region} + *){" + {region}".repeat(i)} > .vertebra"),
   )
 }
 
@@ -119,7 +119,8 @@ test "a squatting beast's leg doesn't hide the backbones that it lies along" {
   expect bones.any(bone => bone.all(place => leg.any(ring => is_inside(place, ring))))
 
   // Whatever comes later is painted on top.
-  expect tab.count(css(".exhibit .near ~ :is(.in-neck, .in-back) > .vertebra")) == bones.size
+  expect tab.count(css(".exhibit :has(.near) ~ * :is(.in-neck, .in-back) > .vertebra"))
+    == bones.size
 }
 
 fn covers(outer: BoundingBox, inner: BoundingBox) -> Bool {
@@ -174,6 +175,25 @@ test "neither the balance sign nor a label's dot hides small backbones" {
   expect_the_sign_in_plain_sight(tab)
   tab.click("Labels")
   expect hidden_backbones(tab) == 0 and tab.count(css(".balance circle")) == 0
+}
+
+test "the sign keeps clear of a spine that it would only graze" {
+  expect_the_sign_in_plain_sight(open_with(Design {
+    skull: :grazer,
+    armor: :studs,
+    tail_tip: :club,
+    skull_length: 36,
+    neck_bones: 20,
+    neck_bone_length: 49,
+    back_bones: 18,
+    back_bone_length: 10,
+    hip_bones: 3,
+    rib_length: 58,
+    tail_bones: 54,
+    tail_bone_length: 30,
+    hind_leg_length: 188,
+    front_leg_length: 50,
+  }))
 }
 
 test "any design shows each backbone and the sign, with labels and flesh or without" (

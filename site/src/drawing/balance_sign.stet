@@ -1,0 +1,31 @@
+// Finds a place on the plumb line for the balance sign.
+import ../rules/point { Point }
+import ./camera { Camera, floor }
+import ./figure { Figure }
+
+// These are in the picture's units. The arrow is at the foot of the plumb line.
+pub const radius = 12.0
+pub const arrow_height = 15.0
+
+// This leaves room for the sign's rim, and a little gap.
+const clearance = radius + 3.0
+
+// The sign is at the balance point, unless the spine is there. Then it slides to the nearer side of
+// the spine, or above it if there's no room below.
+pub fn place(figure: Figure, camera: Camera) -> Point {
+  wanted = camera.project(figure.balance)
+  in_the_way = figure.backbones
+    .map(drawn => drawn.outline.map(point => camera.project(point)))
+    .filter(outline => comes_near(outline, wanted.x))
+  heights = in_the_way.flat_map(outline => outline.map(point => point.y))
+  above = (heights.min() else return wanted) - clearance
+  below = (heights.max() else return wanted) + clearance
+  if not (above < wanted.y < below) { return wanted }
+
+  fits_below = below + clearance <= floor - arrow_height
+  Point(wanted.x, if fits_below and below - wanted.y <= wanted.y - above { below } else { above })
+}
+
+fn comes_near(outline: [Point], x: F64) -> Bool {
+  outline.any(point => point.x > x - clearance) and outline.any(point => point.x < x + clearance)
+}
