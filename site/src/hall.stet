@@ -2,13 +2,23 @@
 import storage
 import widgets/toasts
 import ./rules/design { Design }
-import ./rules/roster { Hall, Resident }
+import ./rules/roster { Hall, Removed, Resident }
 
 // Only :unsent outlasts a killed browser. An earlier version's save stands in until it has one.
 live old_save = storage.slot("hall", Hall(), from_text: roster.read)
 live saved = storage.slot("hall", @old_save.value, from_text: roster.read, area: :unsent)
 
+// These aren't saved, so they belong to this tab, until it's reloaded.
+var removed = Removed()
+
 pub live residents = @saved.value.residents
+pub live away = @removed.missing_from(@saved.value)
+
+task follow_the_hall {
+  restart on @residents
+
+  @removed.follow(@saved.value)
+}
 
 pub fn name_of(design: Design) -> Text? { @residents.first_where(it => it.design == design)?.name }
 
@@ -21,7 +31,10 @@ pub action remove(resident: Resident) {
   overlap if running
 
   @saved.change(hall => hall.remove(resident.id))
+  @removed.add(resident)
   if await toasts.show_with_button("{resident.name} has left your hall.", "Put it back") {
-    @saved.change(hall => hall.put_back(resident))
+    put_back(resident)
   }
 }
+
+pub fn put_back(resident: Resident) { @saved.change(hall => hall.put_back(resident)) }

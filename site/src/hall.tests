@@ -10,6 +10,8 @@ fn keep_as(tab: BrowserTab, name: Str) {
 
 fn names(tab: BrowserTab) -> List<Text> { tab.texts(css(".gallery h3")) }
 
+fn offers(tab: BrowserTab) -> List<Text> { tab.texts(css(".away button")) }
+
 fn open_with_two_beasts() -> BrowserTab {
   tab = open_tab("/")
   keep_as(tab, "Chomper")
@@ -128,4 +130,81 @@ test "an earlier version's hall is carried over, and its beasts stay away once t
   for name in ["Oldie", "Chomper"] { tab.click("Remove {name}") }
   tab.reload()
   expect names(tab) == []
+}
+
+test "removed beasts can be put back in their places long after their notices, until a reload" {
+  tab = open_tab("/")
+  for (name, bones) in [("Ada", "20"), ("Bo", "21"), ("Cy", "22")] {
+    tab.type("Tail bones", bones)
+    keep_as(tab, name)
+  }
+
+  for name in ["Bo", "Cy"] { tab.click("Remove {name}") }
+  wait(1m)
+  expect offers(tab) == ["Put back Cy", "Put back Bo"]
+  tab.click("Put back Bo")
+  expect names(tab) == ["Bo", "Ada"] and offers(tab) == ["Put back Cy"]
+  tab.click("Put back Cy")
+  expect names(tab) == ["Cy", "Bo", "Ada"] and offers(tab) == []
+  tab.click("Remove Ada")
+  tab.reload()
+  expect names(tab) == ["Cy", "Bo"] and offers(tab) == []
+}
+
+test "a design has one button, with its last name, and none while it's in the hall" {
+  tab = open_tab("/")
+  keep_as(tab, "Chomper")
+  tab.click("Remove Chomper")
+  expect tab.has_text(css(".gallery"), "Your hall is empty.")
+    and offers(tab) == ["Put back Chomper"]
+  keep_as(tab, "Rex")
+  expect offers(tab) == []
+  tab.click("Remove Rex")
+  expect offers(tab) == ["Put back Rex"]
+}
+
+test "the notice's button takes the lasting one away" {
+  tab = open_with_two_beasts()
+  tab.click("Remove Noodle")
+  expect offers(tab) == ["Put back Noodle"]
+  tab.click("Put it back")
+  expect offers(tab) == []
+}
+
+test "a button stays in its own tab, and follows what another tab does with its beast" {
+  (first, second) = (open_with_two_beasts(), open_tab("/"))
+  first.click("Remove Noodle")
+  wait(1s)
+  expect offers(first) == ["Put back Noodle"] and offers(second) == []
+  keep_as(second, "Spaghetti")
+  wait(1s)
+  expect offers(first) == []
+  second.click("Remove Spaghetti")
+  wait(1s)
+  expect offers(first) == ["Put back Spaghetti"] and offers(second) == offers(first)
+  first.click("Put back Spaghetti")
+  wait(1s)
+  expect names(second) == ["Spaghetti", "Chomper"] and offers(second) == []
+}
+
+test "two removed beasts that had the same id can both be put back" {
+  tab = open_with_two_beasts()
+  tab.click("Remove Chomper")
+  tab.store(:unsent, "hall", none)
+  keep_as(tab, "Newcomer")
+  tab.click("Remove Newcomer")
+  expect offers(tab) == ["Put back Newcomer", "Put back Chomper"]
+  for name in ["Newcomer", "Chomper"] { tab.click("Put back {name}") }
+  expect names(tab) == ["Chomper", "Newcomer"]
+}
+
+test "a button with the longest name fits a phone" {
+  tab = open_tab("/")
+  tab.resize(360, 740)
+  name = "W".repeat(40)
+  keep_as(tab, name)
+  tab.press_in("Remove {name}", "enter")
+  expect offers(tab) == ["Put back {name}"]
+  expect not tab.overflows_horizontally(css("html"))
+    and not tab.overflows_horizontally(css(".away button"))
 }

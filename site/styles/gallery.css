@@ -47,6 +47,8 @@
 .gallery li { display: grid; flex: none; justify-items: center; margin: 0; }
 .gallery li > svg { max-width: none; overflow: visible; --line: 0.4; }
 
+.away button { max-width: 100%; height: auto; white-space: normal; overflow-wrap: anywhere; }
+
 .sign {
   display: grid;
   justify-items: center;

@@ -77,6 +77,57 @@ pub fn Hall.put_back(edit self, resident: Resident) {
   @next_id = max(@next_id, id.checked_add(1) else panic("the hall has run out of ids"))
 }
 
+// The beasts that were removed, latest first. One that has come back is still listed, since another
+// tab may take it out again.
+pub type Removed { residents: List<Resident> = [] }
+  claim has_each_design_once(@residents)
+
+spec fn has_each_design_once(residents: [Resident]) -> Bool {
+  every later in 0..residents.size {
+    every earlier in 0..later { residents[earlier].design != residents[later].design }
+  }
+}
+
+pub fn Removed.new() -> Removed { Removed {} }
+
+pub fn Removed.add(edit self, resident: Resident) {
+  claim @residents == [resident] + (old @residents).filter(it => it.design != resident.design)
+
+  @residents.retain(it => it.design != resident.design)
+  @residents.insert(0, resident)
+}
+
+// A beast that's in the hall again may have a new name and a new place.
+pub fn Removed.follow(edit self, hall: Hall) {
+  claim @residents.size == (old @residents).size
+  claim every i, was in old @residents {
+    @residents[i].design == was.design
+      and if hall.residents.any(it => it.design == was.design) {
+        hall.residents.has(@residents[i])
+      } else {
+        @residents[i] == was
+      }
+  }
+
+  @residents =
+    @residents.map(was => hall.residents.first_where(it => it.design == was.design) else was)
+}
+
+// Those that can be put back.
+pub fn Removed.missing_from(self, hall: Hall) -> List<Resident> {
+  claim has_each_design_once(result)
+  claim every away in result {
+    every present in hall.residents { away.design != present.design }
+  }
+
+  // No beast that was removed is out of reach.
+  claim every was in @residents {
+    result.has(was) or hall.residents.any(it => it.design == was.design)
+  }
+
+  @residents.filter(was => hall.residents.all(it => it.design != was.design))
+}
+
 data SavedHall { residents: List<Resident> = [], next_id: Int = 1 }
 pub SavedHall is Json
 

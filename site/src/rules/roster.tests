@@ -41,6 +41,44 @@ test "a hall agrees with a row of bays" (steps: List<Step>) {
   }
 }
 
+// The model keeps a diary of this tab's removals, and the name that each beast had last.
+test "the beasts on offer agree with a diary, whichever tab acts" (steps: List<(Step, Bool)>) {
+  var hall = Hall(), removed = Removed(), diary = List<Int>(), last_names = Map<Int, Text>()
+  for (step, is_this_tab) in steps {
+    match step {
+      :add(beast, name) => {
+        hall.add(name, Design { neck_bones: beast })
+        last_names[beast] = name
+      }
+      :remove(beast) => {
+        resident = hall.residents.first_where(it => it.design.neck_bones == beast) else continue
+        hall.remove(resident.id)
+        if is_this_tab {
+          removed.add(resident)
+          diary.push(beast)
+        }
+      }
+      :put_back(beast) => {
+        offers = removed.missing_from(hall)
+        hall.put_back(offers.first_where(it => it.design.neck_bones == beast) else continue)
+      }
+      :reload => {
+        removed = Removed()
+        diary.clear()
+      }
+    }
+
+    removed.follow(hall)
+    var expected = List<(Text, Int)>()
+    for beast in reverse diary {
+      if (signs(hall) + expected).any(it => it.1 == beast) { continue }
+      expected.push((last_names[beast], beast))
+    }
+
+    expect removed.missing_from(hall).map(it => (it.name, Int(it.design.neck_bones))) == expected
+  }
+}
+
 // This is the form in which the first version saved its hall.
 fn read_hall(newer_id: Int, older_id: Int, next_id: Int) -> Hall? {
   json.try_decode<Hall>(

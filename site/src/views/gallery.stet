@@ -50,6 +50,16 @@ pub view Gallery() {
         for resident in hall.residents { <Bay resident={resident}/> }
       </ul>
     }
+    if not hall.away.is_empty() {
+      <div class="row away">
+        // Two of these can share an id, if the browser's storage was cleared in between.
+        for resident in hall.away key resident.design {
+          <button on.click={hall.put_back(resident)}>
+            <Icon name={icons.undo_2}/>"Put back {resident.name}"
+          </button>
+        }
+      </div>
+    }
   </section>
 }
 
