@@ -2,6 +2,7 @@ import json
 import test_tabs { BrowserTab, TabStorageArea, css, open_blank_tab }
 import ./rules/design { Design }
 import ./rules/examples
+import ./rules/point { Point }
 
 pub fn idea(label: Str) -> Design {
   examples.all.first_where(it => it.label == label)?.design else panic("there's no such idea")
@@ -38,4 +39,16 @@ pub fn skeleton_size(tab: BrowserTab) -> (F64, F64) {
   width = max(a.x + a.width, b.x + b.width) - min(a.x, b.x)
   height = max(a.y + a.height, b.y + b.height) - min(a.y, b.y)
   (width, height)
+}
+
+// A ray from inside a closed ring crosses it an odd number of times.
+pub fn is_inside(point: Point, ring: [Point]) -> Bool {
+  var crossings = 0
+  for i in 1..ring.size {
+    (a, b) = (ring[i - 1], ring[i])
+    if (a.y > point.y) == (b.y > point.y) { continue }
+    if point.x < a.x + (b.x - a.x) * (point.y - a.y) / (b.y - a.y) { crossings += 1 }
+  }
+
+  crossings % 2 == 1
 }

@@ -1,3 +1,4 @@
+import ../helpers { is_inside }
 import ../rules/design { Dial }
 import ../rules/parts { Armor, Skull, TailTip }
 import ../rules/stance { Footing, lumps_of, mount }
@@ -165,5 +166,14 @@ test "each leg is drawn as thick as it was built" (design: Design) {
   for drawn in Figure(beast).legs() {
     legs = if drawn.leg.pair == :hind { beast.hind_legs } else { beast.front_legs }
     expect shaft_width(drawn).is_near(F64(legs.thickness) / 10.0, 1e-6)
+  }
+}
+
+test "no backbone covers the center of one that's painted before it" (design: Design) {
+  bones = Figure(mount(design)).backbones
+  for i, later in bones {
+    ring = later.outline + [later.outline[0]]
+    expect is_inside(later.bone.center, ring)
+    expect not bones[..i].any(earlier => is_inside(earlier.bone.center, ring))
   }
 }

@@ -1,6 +1,6 @@
 // These read the painted paths, and not the values that they were painted from.
 import test_tabs { BoundingBox, BrowserTab, css, open_tab, wait }
-import ../helpers { idea, open_with, stretch_the_neck }
+import ../helpers { idea, is_inside, open_with, stretch_the_neck }
 import ../rules/design { Design }
 import ../rules/point { Point }
 
@@ -14,18 +14,6 @@ fn places_on(tab: BrowserTab, selector: Str) -> List<Point> {
       else panic("a curve has no end")
     Point(x, y)
   })
-}
-
-// A ray from inside a closed ring crosses it an odd number of times.
-fn is_inside(point: Point, ring: [Point]) -> Bool {
-  var crossings = 0
-  for i in 1..ring.size {
-    (a, b) = (ring[i - 1], ring[i])
-    if (a.y > point.y) == (b.y > point.y) { continue }
-    if point.x < a.x + (b.x - a.x) * (point.y - a.y) / (b.y - a.y) { crossings += 1 }
-  }
-
-  crossings % 2 == 1
 }
 
 fn expect_each_rib_on_its_own_backbone(tab: BrowserTab, picture: Str, pairs: Size) {
