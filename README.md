@@ -40,6 +40,7 @@ run time that's described below passes.
   than those or its length call for. The hind pair's share is half of the beast's weight, and the
   front pair's a quarter, rounded down to the gram, with or without a post. Arms in the air have none.
 - Of two legs of the same length, the one that's built for more weight is never the thinner.
+- The plaque's sentence about a pair's share is chosen exactly when that share is more than its load.
 
 **The drawing**
 
@@ -57,6 +58,8 @@ run time that's described below passes.
 
 - No two beasts share an id or a design, even in a save that was edited by hand.
 - Adding, renaming, removing or putting back one beast leaves the others as they were, in their order.
+- Each beast on a tab's list of removals is either in the hall or offered to be put back, never both,
+  and no design is offered twice. That every removal reaches the list is only tested.
 
 **Panics**
 
@@ -83,13 +86,15 @@ reload.
 - That a move comes to rest in the new stance within a second.
 - That the SVG shows those values: the backbones, each rib starting inside its own, the feet on their
   footprints, the balance mark, and a post that reaches the bone above it.
-- **That no shape but the number tag covers a backbone, with the labels on or off,** and that the
-  balance sign is on its plumb line and clear of the backbones.
+- **That every backbone can be seen, with the labels on or off.** No shape but the number tag covers
+  one, and none covers another's center.
+- That the balance sign is on its plumb line and clear of the backbones.
 - That the body stays above the floor and in the picture, at the visitor's scale. On the most extreme
-  beasts, a leg bone or the flesh dips up to 5 cm behind the floor's edge.
+  beasts, a leg bone dips up to 5 cm behind the floor's edge, and a leg's flesh about 22 cm.
 - The rest of the labels, the plaque, Undo and saving.
 - That the hall's buttons act on the right beast, in two tabs too, and that reading a save loses no
   beast that can be read.
+- That the "Put back" buttons come latest first, with the names that their beasts had last.
 
 ## What was decided
 
@@ -97,10 +102,12 @@ reload.
   The densities and the strength of bone are picked to give believable animals. It's a toy model.
 - A beast that would tip over even on four legs gets a red post. Its legs still carry its whole
   weight. If its hind toes reach past its front ones, they count toward holding it up.
-- The plaque gives the real loads, and says so when a pair is built for a share that's more.
+- The plaque gives the real loads, and says so when a pair is built for a share that's more. If a
+  beast on four legs has its balance point on the hind feet, it says that two legs need their middle.
 - Until the page is reloaded, each beast that was removed in that tab has a "Put back" button under
   the hall, latest first. A design has one at most, with the name that it had last, and none while
-  it's in the hall.
+  it's in the hall. If another tab adds that design and removes it again, the button comes back with
+  the newer name.
 - There's no saved bin. Undo and the "Put back" buttons end at a reload, and a rename is final.
 - A beast that's put back in the hall returns to its old place. If the browser's storage was cleared
   meanwhile and a newcomer has that place, it goes first.
