@@ -6,7 +6,9 @@ with labels and a visitor for scale.
 
 Drag the sliders under **Stretch** and **Body**, swap skulls, armor and clubs under **Parts**, or
 start from one of the **Ideas**. Under the picture, you can show the flesh, count the backbones or
-zoom in. Name a beast to add it to your hall, which is kept in your browser, or print it to color in.
+zoom in. The see-saw under the plaque shows why a beast stands as it does, and on four legs, **Help it
+stand on two legs** offers changes to try. Name a beast to add it to your hall, which is kept in your
+browser, or print it to color in.
 
 It's written in Stet, whose pages are experimental. It has been tried only in Chromium.
 
@@ -95,6 +97,24 @@ reload.
 - That the hall's buttons act on the right beast, in two tabs too, and that reading a save loses no
   beast that can be read.
 - That the "Put back" buttons come latest first, with the names that their beasts had last.
+
+## The see-saw and Help
+
+- The see-saw shows the two-legged pose, or on four legs the one that came closest. Its pivot is the
+  middle of the hind feet, stepped as near to the balance point as they can go.
+- Each part is at its own balance point: Skull, Neck, Body, Legs, any armor, Tail and any tail tip.
+  They're listed in that order, to the kilogram and the tenth of a meter, and Body gets what's left
+  after rounding. Each has a bar for its weight times its distance, all at one scale.
+- Help tries every setting of each slider, but only multiples of 10 cm for the skull, ribs and legs.
+  It takes each slider's nearest setting that works, the lower on a tie, and offers the three that
+  move least, as a share of the slider's range. Ties go in the page's order.
+- After those it offers the swap that works and changes the weight least, the first under Parts on a
+  tie.
+- If nothing works alone, it offers the setting that leaves the smallest miss, or says that none
+  makes it smaller. Ties go to the smaller share, then the page's order, then the lower setting.
+- An offer is one step of Undo, and leaves the hall alone. Offers aren't saved, and they vanish when
+  the design changes, in another tab too.
+- A printout has the see-saw, but no Help. On a phone, the verdict stays in sight over the sliders.
 
 ## What was decided
 
