@@ -48,7 +48,7 @@ pub view Stage() {
       if count.running { "Stop counting" } else { "Count backbones" }
     </button>
     <p class="bone-name" role="status" aria-busy={count.running}>
-      {@bone_name else "Or point at one to see its number."}
+      {@bone_name else "Point at a backbone to see its number."}
     </p>
   </div>
 }

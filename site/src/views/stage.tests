@@ -44,6 +44,7 @@ test "taking bones away ends a count" {
 
 test "pointing at a backbone names it" {
   tab = open_tab("/")
+  expect tab.texts(css(".bone-name")) == ["Point at a backbone to see its number."]
   tab.hover(css(".exhibit .in-hips + .in-tail"))
   expect tab.is_visible("Backbone 27 of 60 is in the tail.")
 }
