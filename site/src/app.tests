@@ -1,6 +1,6 @@
 import test_tabs { css, open_tab }
 import ./drawing/casts
-import ./helpers { crash_and_reopen }
+import ./helpers { crash_and_reopen, idea, open_with }
 
 with test_tabs
 
@@ -65,6 +65,29 @@ test "the page fits a phone" {
     tab.click(step)
     expect not tab.overflows_horizontally(css("html"))
   }
+}
+
+test "on a phone, upright or sideways, the verdict stays in sight while a slider moves" {
+  (width, height) = each((390, 800), (667, 375), (844, 390))
+  tab = open_with(idea("Plate back"))
+  expect not tab.is_visible(css(".verdict"))
+  tab.resize(width, height)
+
+  // Coming back up from the last field leaves each slider as high on the screen as it can go.
+  tab.focus("Name your beast")
+  tab.scroll_by(css("html"), 0.0, 2000.0)
+  for slider in ["Front leg length", "Length of each tail bone", "Tail bones"] {
+    tab.focus(slider)
+    (verdict, track) = (tab.bounding_box(css(".verdict")), tab.bounding_box(slider))
+    expect 0.0 <= verdict.y and verdict.y + verdict.height <= track.y
+    expect track.y + track.height <= F64(height)
+    expect not verdict.overlaps(tab.bounding_box(css(".stage")))
+  }
+
+  tab.type("Tail bones", "29")
+  expect tab.texts(css(".verdict")) == ["Stands on four legs"]
+  tab.press_in("Tail bones", "right")
+  expect tab.value("Tail bones") == "30" and tab.texts(css(".verdict")) == ["Stands on two legs"]
 }
 
 test "the drawing and the plaque still agree after random play" {

@@ -5,6 +5,17 @@
   background: var(--card);
 }
 
+.verdict {
+  display: none;
+  margin: -0.5rem -1.1rem 0;
+  border-bottom: 1px solid var(--plaque-edge);
+  border-radius: 11px 11px 0 0;
+  background: var(--plaque);
+  color: var(--primary-text);
+  font: 700 1.1rem/2rem var(--font-heading);
+  text-align: center;
+}
+
 .controls [role="tab"] { flex: 1; justify-content: center; }
 .controls [role="tabpanel"] { display: grid; gap: 1.1rem; padding-top: 1rem; }
 .controls fieldset { display: grid; gap: 0.6rem; margin: 0; padding: 0; border: 0; }

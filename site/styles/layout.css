@@ -56,7 +56,15 @@ h1 { font-size: 1.75rem; }
   .controls { margin-block: 0.75rem; }
 }
 
+/* So does the verdict, even on a phone that's held sideways. */
+@media (width < 50rem) or (height < 32rem) {
+  .controls .verdict { display: block; position: sticky; top: 0; z-index: 1; }
+  html { scroll-padding-top: 2.5rem; }
+}
+
+/* The picture is 55% as high as it's wide. */
 @media screen and (width < 50rem) and (orientation: portrait) {
   .stage { position: sticky; top: 0; z-index: 2; }
-  html { scroll-padding-top: 58vw; }
+  .controls .verdict { top: 55vw; }
+  html { scroll-padding-top: calc(58vw + 2rem); }
 }

@@ -6,6 +6,7 @@ import ../rules/design { Design, Dial }
 import ../rules/examples
 import ../rules/parts { Armor, Skull, TailTip }
 import ../rules/point { Point }
+import ../rules/words
 import ./gallery { NameForm }
 import ./portrait { Portrait }
 import ./skeleton { Casting }
@@ -21,6 +22,8 @@ pub view Controls() {
   var drawer = Drawer.stretch
 
   <section class="controls" aria-label="Design your beast">
+    // This is for a phone, where the plaque is out of sight. A screen reader hears the plaque's.
+    <p class="verdict" aria-hidden="true">{words.verdict(bench.mount)}</p>
     <tabs.Tabs
       id="drawers"
       aria-label="What to change"
