@@ -54,6 +54,7 @@ pub fn weigh(design: Design, pose: Pose, spine: [Backbone]) -> List<Lump> {
   claim never panics except [absurd_measure]
   claim result.size <= most_lumps and weight_of(result) > 0
   claim any piece in result { piece.part == :neck and piece.grams > 0 }
+  claim any piece in result { piece.part == :trunk and piece.grams > 0 }
   claim any piece in result { piece.part == :tail and piece.grams > 0 }
 
   var lumps = List<Lump>()
@@ -78,6 +79,7 @@ pub fn weigh(design: Design, pose: Pose, spine: [Backbone]) -> List<Lump> {
   first_hip_bone = design.neck_bones + design.back_bones
   lumps.push(legs(design, design.hind_leg_length, hip_socket(pose), first_hip_bone))
   prove lumps[0].part == :neck and lumps[0].grams > 0
+  prove lumps[design.neck_bones].part == :trunk and lumps[design.neck_bones].grams > 0
   prove lumps[spine.size - 1].part == :tail and lumps[spine.size - 1].grams > 0
   lumps
 }

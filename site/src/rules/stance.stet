@@ -52,10 +52,12 @@ spec fn balances_at(design: Design, pose: Pose, pivot: Int) -> Bool {
   tipping(lumps, pivot) >= 0 and tipping(lumps, pivot + 1) < 0
 }
 
-// A beast as it stands in the hall. Only this file can make one.
+// A beast as it stands in the hall. Only this file can make one. `upright_pose` is its pose on two
+// legs, or the one that came closest.
 pub type Mount {
   pub readonly design: Design,
   pub readonly pose: Pose,
+  pub readonly upright_pose: Pose,
   pub readonly stance: Stance,
   pub readonly grams: Size where it > 0,
   pub readonly balance: Int,
@@ -70,6 +72,11 @@ pub type Mount {
   claim if @stance is :two_legs { @balance == @hind_feet.middle }
   // On four, it missed that by a distance that the plaque can give.
   claim if @stance is :four_legs(fours) { 0 < fours.miss.abs() <= 1_000_000 }
+  // The upright pose is the one that it stands in, or the one that missed by that much.
+  claim if @stance is :two_legs { identical(@upright_pose, @pose) }
+  claim if @stance is :four_legs(fours) {
+    fours.miss == beyond_a_step(@design, balance_in(@design, @upright_pose))
+  }
   // It doesn't topple from four: there's a foot or a post on each side of the balance point.
   claim if @stance is :four_legs(fours) {
     (@hind_feet.heel() <= @balance or (fours.prop is some(behind) and behind <= @balance))
@@ -141,6 +148,8 @@ pub fn mount(design: Design) -> Mount {
     any lean in -12..=12 { identical(result.pose, leaning(design, lean)) }
   }
 
+  claim any lean in -12..=12 { identical(result.upright_pose, leaning(design, lean)) }
+
   // A beast that balances as it is doesn't lean, so the plaque won't call either end heavy.
   claim if is_within_a_step(design, balance_before_leaning(design)) {
     identical(result.pose, leaning(design, 0))
@@ -161,7 +170,7 @@ pub fn mount(design: Design) -> Mount {
 
   pose = best_two_legged_pose(design)
   gap = miss(design, pose)
-  if gap == 0 { on_two_legs(design, pose) } else { on_four_legs(design, gap) }
+  if gap == 0 { on_two_legs(design, pose) } else { on_four_legs(design, pose, gap) }
 }
 
 pub fn lumps_of(design: Design, pose: Pose) -> List<Lump> {
@@ -181,7 +190,7 @@ fn reach_ahead(design: Design) -> Int { design.hind_leg_length * 5 / 2 }
 fn reach_behind(design: Design) -> Int { design.hind_leg_length * 3 / 2 }
 
 // The hind feet go as near to the balance point as they can.
-fn step_toward(design: Design, balance: Int) -> Millimeters {
+pub fn step_toward(design: Design, balance: Int) -> Millimeters {
   balance.clamp(-reach_behind(design), reach_ahead(design))
 }
 
@@ -267,6 +276,7 @@ fn on_two_legs(design: Design, pose: Pose) -> Mount {
   Mount {
     design,
     pose,
+    upright_pose: pose,
     stance: :two_legs,
     grams,
     balance,
@@ -277,8 +287,8 @@ fn on_two_legs(design: Design, pose: Pose) -> Mount {
 }
 
 // A post only steadies the mount, so the legs still carry the whole weight.
-fn on_four_legs(design: Design, gap: Int) -> Mount {
-  proved require 0 < gap.abs() <= 1_000_000
+fn on_four_legs(design: Design, upright_pose: Pose, gap: Int) -> Mount {
+  proved require 0 < gap.abs() <= 1_000_000 and gap == miss(design, upright_pose)
 
   pose = four_legged_pose(design)
   lumps = lumps_of(design, pose)
@@ -298,6 +308,7 @@ fn on_four_legs(design: Design, gap: Int) -> Mount {
   Mount {
     design,
     pose,
+    upright_pose,
     stance: :four_legs(AllFours { front_feet, miss: gap, prop }),
     grams,
     balance,
