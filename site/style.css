@@ -3,6 +3,7 @@
 @import "./styles/controls.css";
 @import "./styles/picture.css";
 @import "./styles/plaque.css";
+@import "./styles/see_saw.css";
 @import "./styles/gallery.css";
 @import "./styles/print.css";
 

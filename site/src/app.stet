@@ -4,6 +4,7 @@ import ./bench
 import ./views/controls { Controls }
 import ./views/gallery { Gallery }
 import ./views/plaque { Plaque }
+import ./views/playground { Playground }
 import ./views/stage { Stage }
 
 // No index, sum or division on the page can fail, in its rules, its views or its handlers.
@@ -33,6 +34,7 @@ view Page() {
       <Stage/>
       <Controls/>
       <Plaque mount={bench.mount}/>
+      <Playground mount={bench.mount}/>
     </div>
     <Gallery/>
     <toasts.ToastList/>

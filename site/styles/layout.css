@@ -33,7 +33,11 @@ h1 { font-size: 1.75rem; }
 
 .workshop {
   display: grid;
-  grid-template: "stage controls" auto "tools controls" auto "plaque controls" 1fr / minmax(0, 1fr) 21rem;
+  grid-template:
+    "stage controls" auto
+    "tools controls" auto
+    "plaque controls" auto
+    "see-saw controls" 1fr / minmax(0, 1fr) 21rem;
   column-gap: 1.25rem;
   align-items: start;
 }
