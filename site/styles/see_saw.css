@@ -20,6 +20,14 @@
   text-align: center;
 }
 
+.see-saw svg { display: block; width: 100%; max-width: 30rem; margin: auto; }
+.see-saw text { fill: var(--muted-foreground); font-size: 14px; text-anchor: middle; }
+.see-saw .crate text { fill: #241503; }
+.crate rect { fill: var(--side); }
+.pivot { fill: var(--primary-text); }
+.plank { fill: #94693f; }
+.peg, .ground { stroke: var(--muted-foreground); stroke-width: 2; }
+
 .see-saw ul { display: grid; gap: 0.4rem; margin: 0 0 0.6rem; padding: 0; list-style: none; }
 .see-saw li { margin: 0; font-variant-numeric: tabular-nums; }
 

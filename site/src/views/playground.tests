@@ -1,5 +1,6 @@
 import test_tabs { BrowserTab, css, open_tab }
-import ../helpers { stretch_the_neck }
+import ../helpers { idea, open_with, stretch_the_neck }
+import ../rules/design { Design }
 
 with test_tabs
 
@@ -51,4 +52,23 @@ test "the see-saw is under the plaque, on paper too" {
   plaque = tab.bounding_box(css(".plaque"))
   expect tab.is_visible("Tips forward")
   expect tab.bounding_box(css(".see-saw")).y > plaque.y + plaque.height
+}
+
+test "the plank is drawn as its caption says, and goes down at the end that the skull or tail is on" {
+  (design, wanted, sign) = each(
+    (idea("Big hunter"), "Level", 0.0),
+    (idea("Living tank"), "Tips forward", 1.0),
+    (Design { tail_bones: 60, tail_bone_length: 30 }, "Tips backward", -1.0),
+  )
+
+  tab = open_with(design)
+  expect caption(tab) == wanted
+
+  // Each peg's foot is on the plank.
+  feet = tab.bounding_boxes(css(".peg")).sorted_by(it => it.x).map(it => it.y + it.height)
+  drop = feet[feet.size - 1] - feet[0]
+  expect if sign == 0.0 { drop.abs() < 0.5 } else { drop * sign > 15.0 }
+  pivot = tab.bounding_box(css(".pivot"))
+  expect tab.bounding_box(css(".crate", text: "Skull")).x > pivot.x + pivot.width
+  expect tab.bounding_box(css(".crate", text: "Tail")).x < pivot.x
 }
