@@ -51,20 +51,22 @@ const most_slides = 3
 data Trial { change: Change, miss: Int, size: Int }
 
 // This mounts some 300 beasts, so it's too slow for the page's own thread.
-//
-// Trials are listed in the page's order, lower settings first. Sorting and min_by both favor the
-// earlier of two equals, which settles every tie.
 pub fn advise(beast: Mount) -> Advice {
-  sliders = page_order.map(dial => try_slider(beast.design, dial))
+  choose(page_order.map(dial => try_slider(beast.design, dial)), try_swaps(beast), miss_of(beast))
+}
+
+// The trials come in the page's order, lower settings first. Sorting and min_by both favor the
+// earlier of two equals, which settles every tie.
+fn choose(sliders: [List<Trial>], swaps: [Trial], miss: Int) -> Advice {
   nearest = sliders.filter_map(trials => smallest_that_works(trials))
   var offers = nearest.sorted_by(trial => trial.size)
   offers.truncate(most_slides)
-  if smallest_that_works(try_swaps(beast)) is some(swap) { offers.push(swap) }
+  if smallest_that_works(swaps) is some(swap) { offers.push(swap) }
   if not offers.is_empty() { return :works(offers.map(trial => trial.change)) }
 
   slides = sliders.flat_map(trials => trials)
   best = slides.min_by(trial => (trial.miss, trial.size)) else return :stuck
-  if best.miss < miss_of(beast) { :closer(best.change) } else { :stuck }
+  if best.miss < miss { :closer(best.change) } else { :stuck }
 }
 
 fn smallest_that_works(trials: [Trial]) -> Trial? {
