@@ -21,3 +21,8 @@
 .load { display: grid; grid-template-columns: 13rem 1fr; align-items: center; }
 .bar { height: 0.6rem; overflow: hidden; border-radius: 1rem; background: var(--border); }
 .bar > span { display: block; height: 100%; background: var(--primary-text); }
+
+.stance { outline: none; }
+.help [role="status"] { display: grid; gap: 0.4rem; margin-block: 0.4rem; }
+.help button { height: auto; min-height: 2.5rem; white-space: normal; }
+.offer { justify-content: start; text-align: start; }

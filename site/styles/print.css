@@ -15,6 +15,7 @@
   }
 
   .museum > header, .controls, .tools, .gallery, .stage .zoomable-buttons, .arch { display: none; }
+  .help { display: none; }
   .workshop { display: block; }
   .balance circle { fill: white; }
 }

@@ -122,7 +122,7 @@ pub fn balance_place(mount: Mount) -> Str {
   if mount.balance <= fours.front_feet.toe() { "over the front feet" } else { "past the feet" }
 }
 
-// Says why it stands as it does, and what would change that.
+// Says why it stands as it does.
 pub fn reason(mount: Mount) -> Text {
   :four_legs(fours) = mount.stance else return reason_for_two_legs(mount)
   gap = "{fours.miss.abs().ceil_div(10)} cm"
@@ -133,9 +133,9 @@ pub fn reason(mount: Mount) -> Text {
   }
 
   why = if fours.miss > 0 {
-    "Even rearing up, its balance point is {gap} too far forward for two legs.{hint} Try a longer tail or a shorter neck."
+    "Even rearing up, its balance point is {gap} too far forward for two legs.{hint}"
   } else {
-    "Its balance point is {gap} too far back for two legs.{hint} Try a shorter tail or a heavier skull."
+    "Its balance point is {gap} too far back for two legs.{hint}"
   }
 
   post = fours.prop else return why

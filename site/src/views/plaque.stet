@@ -4,6 +4,7 @@ import ../drawing/figure { Figure }
 import ../hall
 import ../rules/stance { Mount }
 import ../rules/words
+import ./help { Help }
 
 pub view Plaque(mount: Mount) {
   live species = words.species(mount)
@@ -28,9 +29,11 @@ pub view Plaque(mount: Mount) {
       </dl>
       <p class="comparison">"That's about as heavy as {words.in_children(mount.grams)}."</p>
     </div>
-    <div>
+    // This takes the focus from an offer, which goes as soon as it's pressed.
+    <div class="stance" tabindex="-1">
       <h3 aria-live="polite">{words.verdict(mount)}</h3>
       <p class="reason">{words.reason(mount)}</p>
+      if mount.stance is :four_legs(_) { <Help key={mount.design} mount={mount}/> }
       <Load
         label="Hind legs"
         kg={@total_kg - @front_kg}

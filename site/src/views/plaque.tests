@@ -23,10 +23,11 @@ test "the plaque follows the beast from two legs to four" {
     == [34.0, 65.0]
 }
 
-test "the plaque's advice works" {
+test "the plaque gives the miss, and a longer tail mends it" {
   tab = open_tab("/")
   stretch_the_neck(tab)
-  expect tab.has_text(css(".reason"), "26 cm too far forward for two legs. Try a longer tail")
+  expect tab.texts(css(".reason"))
+    == ["Even rearing up, its balance point is 26 cm too far forward for two legs."]
   tab.type("Tail bones", "45")
   expect tab.is_visible("Stands on two legs")
 }
