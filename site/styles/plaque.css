@@ -26,3 +26,6 @@
 .help [role="status"] { display: grid; gap: 0.4rem; margin-block: 0.4rem; }
 .help button { height: auto; min-height: 2.5rem; white-space: normal; }
 .offer { justify-content: start; text-align: start; }
+
+/* The offers make their column tall, which would scatter the lines of the other one. */
+.plaque:has(.help) > :first-child { gap: 0.75rem; align-content: start; }

@@ -1,6 +1,7 @@
 import json
-import test_tabs { BrowserTab, css, open_tab, wait }
+import test_tabs { BoundingBox, BrowserTab, css, open_tab, wait }
 import ../helpers { idea, open_with }
+import ../rules/advice { page_order }
 
 with test_tabs
 
@@ -141,4 +142,54 @@ test "a printout has the see-saw, but no Help" {
   tab.set_printing(true)
   expect tab.is_visible(css(".see-saw svg")) and tab.is_visible(css(".see-saw ul"))
   expect not tab.is_visible(help) and not tab.is_visible("Tail bones: 26 → 30")
+}
+
+test "the order that settles Help's ties is the page's" {
+  tab = open_tab("/")
+  var labels = List<Text>()
+  for drawer in ["Stretch", "Body", "Parts"] {
+    tab.click(drawer)
+    labels += tab.texts(css(".slider > span"))
+  }
+
+  expect labels == page_order.map(dial => "{dial.label}")
+}
+
+fn is_within(inner: BoundingBox, outer: BoundingBox) -> Bool {
+  outer.x <= inner.x
+    and inner.x + inner.width <= outer.x + outer.width + 0.1
+    and outer.y <= inner.y
+    and inner.y + inner.height <= outer.y + outer.height + 0.1
+}
+
+fn expect_apart_and_inside(tab: BrowserTab, pieces: Str, count: Int, frame: Str) {
+  boxes = tab.bounding_boxes(css(pieces))
+  expect boxes.size == count
+  for i, box in boxes {
+    expect is_within(box, tab.bounding_box(css(frame)))
+    expect not boxes[..i].any(other => other.overlaps(box))
+  }
+}
+
+test "on a phone, nothing in the see-saw, its list or the offers overlaps or is cut off" {
+  tab = open_with(idea("Plate back"))
+  expect ask(tab).size == 4
+  for width in [390, 320] {
+    tab.resize(width, 800)
+    expect not tab.overflows_horizontally(css("html"))
+    expect not tab.overflows_horizontally(css(".help"))
+    expect not tab.overflows_horizontally(css(".see-saw ul"))
+    expect_apart_and_inside(tab, ".help button, .help p, .reason, .load", 9, ".plaque")
+    expect_apart_and_inside(
+      tab,
+      "figcaption, .see-saw svg, .see-saw li, .see-saw p",
+      10,
+      ".see-saw",
+    )
+    expect_apart_and_inside(tab, ".see-saw text", 10, ".see-saw svg")
+    names = tab.bounding_boxes(css(".crate text"))
+    for i, crate in tab.bounding_boxes(css(".crate rect")) {
+      expect is_within(names[i], crate) and is_within(crate, tab.bounding_box(css(".see-saw svg")))
+    }
+  }
 }
