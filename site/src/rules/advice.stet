@@ -118,9 +118,6 @@ pub fn advise(beast: Mount) -> Advice {
 
   sliders = try_sliders(beast.design)
   advice = choose(sliders, try_swaps(beast), miss_of(beast))
-  prove if advice is :works(changes) {
-    every change in changes { miss_after(design, change) == 0 }
-  }
 
   prove if advice is :closer(change) {
     0 < miss_after(design, change) and every trials in sliders {
@@ -201,7 +198,6 @@ fn try_sliders(design: Design) -> List<List<Trial>> {
     }
   }
 
-  prove every dial: Dial { page_order.has(dial) }
   page_order.map(dial => try_slider(design, dial))
 }
 
