@@ -17,5 +17,11 @@
   .museum > header, .controls, .tools, .gallery, .stage .zoomable-buttons, .arch { display: none; }
   .help { display: none; }
   .workshop { display: block; }
+
+  /* This keeps the see-saw on the same sheet as the beast. */
+  .museum { padding-block: 0; }
+  .see-saw { padding-block: 0.5rem; font-size: 0.75rem; }
+  .see-saw ul { gap: 0.1rem; }
+
   .balance circle { fill: white; }
 }
