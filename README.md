@@ -56,6 +56,18 @@ run time that's described below passes.
   line. On two legs, its arms are tucked up and its near hind leg is aimed at the floor under that
   mark. On four, that leg and both arms are aimed at their footprints.
 
+**The see-saw and Help**
+
+- **The see-saw is level exactly when the beast stands on two legs.** On four, it tips to the side
+  that the beast misses on. That the plank is drawn so, and the plaque words it so, is only tested.
+- **The kilograms in its list add up to the beast's weight,** rounded to the kilogram.
+- **An offer that's said to work puts the beast on two legs, and a "closer" one makes its miss
+  smaller.** Each changes one slider or one part, and nothing else. That the offers on the page are
+  for the beast that's on the bench is only tested.
+- Help says that no one change is enough only if no swap works, and no setting of those that it's
+  meant to try. None of those settings gets closer than the one that it then offers, and it gives up
+  only if none makes the miss smaller.
+
 **The hall**
 
 - No two beasts share an id or a design, even in a save that was edited by hand.
@@ -93,6 +105,13 @@ reload.
 - That the balance sign is on its plumb line and clear of the backbones.
 - That the body stays above the floor and in the picture, at the visitor's scale. On the most extreme
   beasts, a leg bone dips up to 5 cm behind the floor's edge, and a leg's flesh about 22 cm.
+- The see-saw's parts, their places and their bars, that Body's remainder is within 3.5 kg of its
+  real weight, and that no part in the drawing covers another.
+- Which of the changes that work are offered, their order, their words and every tie. These are
+  compared with a slow model. No beast is known that no slider brings closer, so that answer is
+  tested on made-up figures, and its sentence isn't tested on the page.
+- That the offers vanish at any change, that Help works by keyboard, and that the verdict stays in
+  sight on a phone.
 - The rest of the labels, the plaque, Undo and saving.
 - That the hall's buttons act on the right beast, in two tabs too, and that reading a save loses no
   beast that can be read.
@@ -140,11 +159,20 @@ reload.
   comes off with the labels.
 - The picture takes about half a second to move into a new stance. The rule about two legs is about
   where it comes to rest, while the rules about backbones and ribs hold in every frame.
+- The plank tips by the same angle whatever the miss, so that 2 cm shows. Parts that are too close
+  to stand side by side are piled up, each on a peg at its own place. The plank's scale and the
+  bars' follow the beast: the farthest part is near the end, and the strongest pull fills its row.
+- Help compares misses in millimeters and weights in grams, before they're rounded for the plaque.
+  Its button stays while the offers show, and those that work come after "Any one of these is
+  enough:".
+- The search takes about half a second, in a worker. If the worker can't be loaded, as when the
+  network has gone, the page does the search itself and pauses for that long.
+- The see-saw's list is seven sentences at most, in a fixed order, so it doesn't use data_table.
 - The page uses Stet's look, tabs, toasts, icons, zoomable and undo. The zoom buttons are hidden on
   a phone, where they'd cover the labels, so pinch there.
 
 ## The code
 
-In site/src, `rules/` goes from a design to a mounted beast, and has the hall's roster. `drawing/`
-turns a beast into shapes. Neither has vars or views. `bench.stet` and `hall.stet` hold the state,
-and `views/` paints it.
+In site/src, `rules/` goes from a design to a mounted beast, its see-saw and Help's advice, and has
+the hall's roster. `drawing/` turns a beast into shapes. Neither has vars or views. `bench.stet` and
+`hall.stet` hold the state, and `views/` paints it.
