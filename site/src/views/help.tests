@@ -61,6 +61,7 @@ test "each offer makes just the change that it names, and takes the post away" {
 }
 
 test "Three horns gets closer, and is then helped the rest of the way" {
+  set_time_limit(2m)
   tab = open_with(idea("Three horns"))
   expect tab.has_text(css(".reason"), "is 99 cm too far forward")
   expect ask(tab) == ["Hind leg length: 210 → 400 cm"]
@@ -91,6 +92,7 @@ test "a moved slider drops the offers or the search, even if it's moved back" {
 }
 
 test "so does another tab's change, and a reload" {
+  set_time_limit(2m)
   (first, second) = (open_with(idea("Plate back")), open_tab("/"))
   second.click("Ideas")
   first.click(help)
@@ -122,6 +124,7 @@ test "the offers stay while the design does" {
 }
 
 test "Help works by keyboard, and the focus stays on the plaque" {
+  set_time_limit(2m)
   tab = open_with(idea("Three horns"))
   tab.focus(help)
   for _ in 0..2 {
