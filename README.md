@@ -8,7 +8,7 @@ Drag the sliders under **Stretch** and **Body**, swap skulls, armor and clubs un
 start from one of the **Ideas**. Under the picture, you can show the flesh, count the backbones or
 zoom in. The see-saw under the plaque shows why a beast stands as it does, and on four legs, **Help it
 stand on two legs** offers changes to try. Name a beast to add it to your hall, which is kept in your
-browser, or print it to color in.
+browser, or print it to color in. Open one from the hall, and you can save changes to it.
 
 It's written in Stet, whose pages are experimental. It has been tried only in Chromium.
 
@@ -134,6 +134,23 @@ reload.
 - An offer is one step of Undo, and leaves the hall alone. Offers aren't saved, and they vanish when
   the design changes, in another tab too.
 - A printout has the see-saw, but no Help. On a phone, the verdict stays in sight over the sliders.
+- Where the sliders are beside the picture, they follow the child down the page to the see-saw. Every
+  control stays within reach on a short screen.
+
+## Saving changes to a beast
+
+- A child is working on the beast that she last opened, added or renamed in this tab, say Ada.
+  Sliders, parts, Help's offers, Undo and Redo carry that on.
+- An idea, "Surprise me", a reload, another tab's change to the bench, or Ada's removal ends it. So
+  does an Undo that goes back to before she began.
+- While she's working on Ada and the bench's design differs from Ada's, "Save changes to Ada" shows
+  under "Add to my hall", which still makes a separate beast. It isn't printed.
+- Saving gives Ada the bench's design. Ada keeps its place and its name, whatever is in the name box,
+  but a beast whose name was just its species takes its new species' name.
+- Saving changes no other beast, and never adds one to the hall or takes one out.
+- She's still working on Ada afterward. Saving isn't a step of Undo, and leaves the bench alone.
+- **If another beast in the hall already has the bench's design, nothing is saved,** and a notice
+  names that beast. The ticket doesn't cover this, and no two beasts may share a design.
 
 ## What was decided
 
