@@ -1,9 +1,18 @@
 // Who lives in the child's hall, and how they come and go.
 import json { Json }
 import ./design { Design }
+import ./stance
+import ./words
 
 pub data Resident { key id: Int, name: Text, design: Design }
 pub Resident is Json
+
+// A beast that goes by its species' name keeps doing so when its design changes.
+pub fn Resident.name_with(self, design: Design) -> Text {
+  if @name == species_name(@design) { species_name(design) } else { @name }
+}
+
+fn species_name(design: Design) -> Text { words.species(stance.mount(design)).name }
 
 pub type Hall { pub readonly residents: List<Resident> = [], next_id: Int = 1 }
   // The newest come first, so no id is used twice. Nor is any beast there twice.
@@ -43,6 +52,34 @@ pub fn Hall.add(edit self, name: Str, design: Design) {
     @residents.insert(0, Resident { id: @next_id, name, design })
     @next_id += 1
   }
+}
+
+pub type Refusal = out_of_date | same_as(twin: Text)
+
+// Gives a beast a new name and design, in its old place. It's passed whole, as the child saw it,
+// since its id could be a newcomer's if the browser's storage was cleared meanwhile.
+pub fn Hall.save_changes(edit self, resident: Resident, name: Str, design: Design) {
+  spec before = old @residents
+  claim succeeds
+    == (before.has(resident) and before.all(it => it == resident or it.design != design))
+  claim if fails { identical(self, old self) }
+
+  // No beast comes or goes, and no other is changed or moved.
+  claim @residents.size == before.size
+  claim every i, was in before {
+    if succeeds and was == resident {
+      @residents[i].id == was.id and @residents[i].name == name and @residents[i].design == design
+    } else {
+      @residents[i] == was
+    }
+  }
+
+  at = @residents.find(resident) else fail Refusal.out_of_date
+  if @residents.first_where(it => it.design == design and it.id != resident.id) is some(twin) {
+    fail Refusal.same_as(twin.name)
+  }
+
+  @residents[at] = Resident { id: resident.id, name, design }
 }
 
 pub fn Hall.remove(edit self, id: Int) {

@@ -1,9 +1,19 @@
 // With only four beasts, random steps often meet the same one.
 type Beast = Int where 4 <= it <= 7
-type Step = add(Beast, name: Text) | remove(Beast) | put_back(Beast) | reload
+
+type Step =
+  | add(Beast, name: Text)
+  | save(Beast, into: Beast, name: Text)
+  | remove(Beast)
+  | put_back(Beast)
+  | reload
 
 fn signs(hall: Hall) -> List<(Text, Int)> {
   hall.residents.map(it => (it.name, Int(it.design.neck_bones)))
+}
+
+fn find(hall: Hall, beast: Beast) -> Resident? {
+  hall.residents.first_where(it => it.design.neck_bones == beast)
 }
 
 // The model has no ids. Each arrival gets a bay, which stands empty while its beast is away.
@@ -20,9 +30,22 @@ test "a hall agrees with a row of bays" (steps: List<Step>) {
           none => bays.push(Bay { name, beast })
         }
       }
+      :save(beast, into, name) => {
+        at = bays.find_where(it => it.is_filled and it.beast == beast) else continue
+        resident = find(hall, beast) else panic("it's missing")
+        twin = bays.first_where(it => it.is_filled and it.beast == into and into != beast)?.name
+        if twin is some(other) {
+          expect hall.save_changes(resident, name, Design {
+            neck_bones: into,
+          }) fails Refusal.same_as(other)
+        } else {
+          hall.save_changes(resident, name, Design { neck_bones: into })
+          bays[at] = Bay { name, beast: into }
+          away.retain((_, it) => it.1 != at)
+        }
+      }
       :remove(beast) => if bays.find_where(it => it.is_filled and it.beast == beast) is some(at) {
-        resident =
-          hall.residents.first_where(it => it.design.neck_bones == beast) else panic("it's missing")
+        resident = find(hall, beast) else panic("it's missing")
         away[beast] = (resident, at)
         hall.remove(resident.id)
         bays[at].is_filled = false
@@ -41,6 +64,27 @@ test "a hall agrees with a row of bays" (steps: List<Step>) {
   }
 }
 
+test "changes aren't saved to a beast that has left, or to a newcomer that has its id" {
+  ada = Resident { id: 1, name: "Ada", design: Design {} }
+  var hall = Hall()
+  expect hall.save_changes(ada, "Ada", Design { neck_bones: 5 }) fails Refusal.out_of_date
+  hall.add("Newcomer", Design { neck_bones: 4 })
+  expect hall.residents[0].id == ada.id
+  expect hall.save_changes(ada, "Ada", Design { neck_bones: 5 }) fails Refusal.out_of_date
+  expect signs(hall) == [("Newcomer", 4)]
+}
+
+test "only a beast that's named for its own species takes its new species' name" {
+  (name, wanted) = each(
+    ("Megavenator bipes", "Megavenator claviger"),
+    ("Ada", "Ada"),
+    ("Placosaurus spinicauda", "Placosaurus spinicauda"),
+    ("Megavenator bipes II", "Megavenator bipes II"),
+  )
+
+  expect Resident { id: 1, name, design: Design {} }.name_with(Design { tail_tip: :club }) == wanted
+}
+
 // The model keeps a diary of this tab's removals, and the name that each beast had last.
 test "the beasts on offer agree with a diary, whichever tab acts" (steps: List<(Step, Bool)>) {
   var hall = Hall(), removed = Removed(), diary = List<Int>(), last_names = Map<Int, Text>()
@@ -50,8 +94,9 @@ test "the beasts on offer agree with a diary, whichever tab acts" (steps: List<(
         hall.add(name, Design { neck_bones: beast })
         last_names[beast] = name
       }
+      :save(_, _, _) => continue
       :remove(beast) => {
-        resident = hall.residents.first_where(it => it.design.neck_bones == beast) else continue
+        resident = find(hall, beast) else continue
         hall.remove(resident.id)
         if is_this_tab {
           removed.add(resident)
