@@ -32,9 +32,10 @@ pub action remove(resident: Resident) {
 
   @saved.change(hall => hall.remove(resident.id))
   @removed.add(resident)
-  if await toasts.show_with_button("{resident.name} has left your hall.", "Put it back") {
-    put_back(resident)
-  }
+  is_wanted = await toasts.show_with_button("{resident.name} has left your hall.", "Put it back")
+
+  // It may be back already, with a new design.
+  if is_wanted and @away.any(it => it.design == resident.design) { put_back(resident) }
 }
 
 pub fn put_back(resident: Resident) { @saved.change(hall => hall.put_back(resident)) }

@@ -115,8 +115,8 @@ pub fn Hall.put_back(edit self, resident: Resident) {
 }
 
 // The beasts that were removed, latest first. One that has come back is still listed, since another
-// tab may take it out again.
-pub type Removed { residents: List<Resident> = [] }
+// tab may take it out again. `last_seen` is the hall as it was when the list last followed it.
+pub type Removed { residents: List<Resident> = [], last_seen: List<Resident> = [] }
   claim has_each_design_once(@residents)
 
 spec fn has_each_design_once(residents: [Resident]) -> Bool {
@@ -134,20 +134,40 @@ pub fn Removed.add(edit self, resident: Resident) {
   @residents.insert(0, resident)
 }
 
-// A beast that's in the hall again may have a new name and a new place.
+// A beast that's in the hall again may have a new name and a new place. Once changes are saved to
+// it, it leaves the list, or its old design would be offered beside it.
 pub fn Removed.follow(edit self, hall: Hall) {
-  claim @residents.size == (old @residents).size
-  claim every i, was in old @residents {
+  spec seen = old @last_seen
+  spec kept = (old @residents).filter(was => not was.is_changed(seen, hall))
+  claim @last_seen == hall.residents
+  claim @residents.size == kept.size
+  claim every i, was in kept {
     @residents[i].design == was.design
-      and if hall.residents.any(it => it.design == was.design) {
+      and if hall.residents.any(it => was.is_back_as(it, seen)) {
         hall.residents.has(@residents[i])
       } else {
         @residents[i] == was
       }
   }
 
+  // Changes to those in the hall never cost a beast that's away its name, design or place.
+  claim if hall.residents.all(it => seen.any(earlier => earlier.id == it.id)) {
+    every was in old @residents { seen.has(was) or @residents.has(was) }
+  }
+
+  earlier = replace(edit @last_seen, hall.residents)
+  @residents.retain(was => not was.is_changed(earlier, hall))
   @residents =
-    @residents.map(was => hall.residents.first_where(it => it.design == was.design) else was)
+    @residents.map(was => hall.residents.first_where(it => was.is_back_as(it, earlier)) else was)
+}
+
+fn Resident.is_changed(self, earlier: [Resident], hall: Hall) -> Bool {
+  earlier.has(self) and hall.residents.any(it => it.id == @id and it.design != @design)
+}
+
+// One that was in the hall all along is another beast, even if it's been given this one's design.
+fn Resident.is_back_as(self, present: Resident, earlier: [Resident]) -> Bool {
+  present.design == @design and (earlier.has(self) or earlier.all(it => it.id != present.id))
 }
 
 // Those that can be put back.
