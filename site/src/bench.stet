@@ -17,16 +17,31 @@ var history = undo.History<Design>.new()
 // One drag of a slider is one step to undo, however many values it passes.
 var held: Dial? = none
 
+// The beast in the hall that the child is working on, and how many steps Undo can take before it
+// goes back past the start of that work.
+data Work { id: Int, steps: Int = 0 }
+
+var work: Work? = none
+
 pub live design = @saved.value
 pub live mount = stance.mount(@design)
 pub live can_undo = @history.can_undo()
 pub live can_redo = @history.can_redo()
+pub live working_on = @work?.id
+
+// Opening or renaming the beast that she's already working on doesn't move the start.
+pub fn work_on(id: Int) {
+  let_go()
+  if @working_on != id { @work = Work { id } }
+}
+
+pub fn end_work() { @work = none }
 
 pub fn slide(dial: Dial, value: Int) {
   var changed = copy @design
   changed.set(dial, value)
   if changed == @design { return }
-  if @held != dial { @history.record(@design) }
+  if @held != dial { record_step() }
   @held = dial
   save(changed)
 }
@@ -35,20 +50,40 @@ pub fn let_go() { @held = none }
 
 pub fn redesign(changed: Design) {
   if changed == @design { return }
-  @history.record(@design)
+  record_step()
   put_on_bench(changed)
 }
 
-pub fn surprise() { redesign(examples.surprise(Random.below(1_000_000_000))) }
+pub fn start_from(idea: Design) {
+  end_work()
+  redesign(idea)
+}
+
+pub fn surprise() { start_from(examples.surprise(Random.below(1_000_000_000))) }
 
 pub fn step_back() {
   var earlier = copy @design
-  if @history.undo(edit earlier) { put_on_bench(earlier) }
+  if not @history.undo(edit earlier) { return }
+  count_steps(-1)
+  put_on_bench(earlier)
 }
 
 pub fn step_forward() {
   var later = copy @design
-  if @history.redo(edit later) { put_on_bench(later) }
+  if not @history.redo(edit later) { return }
+  count_steps(1)
+  put_on_bench(later)
+}
+
+fn record_step() {
+  @history.record(@design)
+  count_steps(1)
+}
+
+fn count_steps(change: Int) {
+  current = @work else return
+  steps = current.steps + change
+  @work = if steps < 0 { none } else { Work { ..current, steps } }
 }
 
 fn put_on_bench(changed: Design) {
@@ -63,5 +98,6 @@ fn save(changed: Design) { @saved.set(Figure(stance.mount(changed)).design) }
 // Otherwise, Undo here would erase what was done in another tab.
 fn forget_history() {
   let_go()
+  end_work()
   @history.clear()
 }

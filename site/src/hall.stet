@@ -1,6 +1,7 @@
 // The child's own museum hall, which is kept in the browser.
 import storage
 import widgets/toasts
+import ./bench
 import ./rules/design { Design }
 import ./rules/roster { Hall, Removed, Resident }
 
@@ -13,18 +14,40 @@ var removed = Removed()
 
 pub live residents = @saved.value.residents
 pub live away = @removed.missing_from(@saved.value)
+pub live in_work = @residents.first_where(it => it.id == bench.working_on)
 
 task follow_the_hall {
   restart on @residents
 
   @removed.follow(@saved.value)
+  if @in_work is none { bench.end_work() }
 }
 
 pub fn name_of(design: Design) -> Text? { @residents.first_where(it => it.design == design)?.name }
 
 pub fn add(name: Str, design: Design) {
-  @saved.change(hall => hall.add(name, design))
+  bench.work_on(@saved.change(hall => hall.add(name, design)))
   toasts.show("{name} is in your hall.", kind: :success)
+}
+
+pub fn open(resident: Resident) {
+  bench.redesign(resident.design)
+  bench.work_on(resident.id)
+}
+
+pub fn save_changes(resident: Resident, design: Design) {
+  name = resident.name_with(design)
+  @saved.change(hall => hall.save_changes(resident, name, design)) catch refusal {
+    reason = match refusal {
+      :same_as(twin) => "{twin} already has this design"
+      :out_of_date => "Your hall has just changed"
+    }
+
+    toasts.show("{reason}, so the changes to {resident.name} weren't saved.", kind: :warning)
+    return
+  }
+
+  toasts.show("Saved the changes to {name}.", kind: :success)
 }
 
 pub action remove(resident: Resident) {

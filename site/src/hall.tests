@@ -1,14 +1,7 @@
 import test_tabs { BrowserTab, css, open_blank_tab, open_tab, wait }
-import ./helpers { crash_and_reopen, stretch_the_neck }
+import ./helpers { crash_and_reopen, keep_as, names, stretch_the_neck }
 
 with test_tabs
-
-fn keep_as(tab: BrowserTab, name: Str) {
-  tab.type("Name your beast", name)
-  tab.press_in("Name your beast", "enter")
-}
-
-fn names(tab: BrowserTab) -> List<Text> { tab.texts(css(".gallery h3")) }
 
 fn offers(tab: BrowserTab) -> List<Text> { tab.texts(css(".away button")) }
 

@@ -17,6 +17,13 @@ pub fn open_with(design: Design) -> BrowserTab {
   tab
 }
 
+pub fn keep_as(tab: BrowserTab, name: Str) {
+  tab.type("Name your beast", name)
+  tab.press_in("Name your beast", "enter")
+}
+
+pub fn names(tab: BrowserTab) -> List<Text> { tab.texts(css(".gallery h3")) }
+
 // This is enough to tip the first beast onto four legs.
 pub fn stretch_the_neck(tab: BrowserTab) {
   tab.type("Neck bones", "14")

@@ -26,9 +26,10 @@ pub type Hall { pub readonly residents: List<Resident> = [], next_id: Int = 1 }
 
 pub fn Hall.new() -> Hall { Hall {} }
 
-// A beast that's already there just takes the new name.
-pub fn Hall.add(edit self, name: Str, design: Design) {
+// Returns the beast's id. One that's already there just takes the new name.
+pub fn Hall.add(edit self, name: Str, design: Design) -> ignorable Int {
   spec before = old @residents
+  claim @residents.any(it => it.id == result and it.design == design)
   claim if before.all(it => it.design != design) {
     @residents.size == before.size + 1
       and @residents[0].name == name
@@ -48,9 +49,11 @@ pub fn Hall.add(edit self, name: Str, design: Design) {
 
   if @residents.find_where(it => it.design == design) is some(at) {
     @residents[at].name = name
+    @residents[at].id
   } else {
     @residents.insert(0, Resident { id: @next_id, name, design })
     @next_id += 1
+    @residents[0].id
   }
 }
 

@@ -152,7 +152,7 @@ view Ideas() {
           type="button"
           class="choice"
           aria-pressed={example.design == bench.design}
-          on.click={bench.redesign(example.design)}
+          on.click={bench.start_from(example.design)}
         >
           <Portrait design={example.design}/>
           {example.label}

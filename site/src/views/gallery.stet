@@ -22,7 +22,8 @@ pub view NameForm() {
     @name = ""
   }
 
-  <form class="name-form" on.submit={keep()}>
+  // This takes the focus from the Save button, which goes once it has saved.
+  <form class="name-form" tabindex="-1" on.submit={keep()}>
     <label>
       "Name your beast" <input maxlength="40" placeholder={@species} value={edit @name}/>
     </label>
@@ -35,6 +36,11 @@ pub view NameForm() {
         "Rename it"
       }
     </button>
+    if hall.in_work is some(resident) and resident.design != bench.design {
+      <button type="button" class="save" on.click={hall.save_changes(resident, bench.design)}>
+        "Save changes to {resident.name}"
+      </button>
+    }
   </form>
 }
 
@@ -71,7 +77,7 @@ view Bay(resident: Resident) {
   live height = max(@extent.top, visitor_height)
 
   fn open() {
-    bench.redesign(resident.design)
+    hall.open(resident)
     Window.scroll("html", 0, 0)
   }
 

@@ -1,0 +1,176 @@
+import test_tabs { BrowserTab, css, open_tab, wait }
+import ../helpers { crash_and_reopen, idea, keep_as, names, open_with }
+
+with test_tabs
+
+const save_ada = "Save changes to Ada"
+const tru = "Tru: 9.4 m long, 4,612 kg"
+const old_ada = "Ada: 9.6 m long, 5,388 kg"
+const new_ada = "Ada: 9.3 m long, 5,553 kg"
+
+fn signs(tab: BrowserTab) -> List<Text> {
+  sizes = tab.texts(css(".sign p"))
+  var found = List<Text>()
+  for i, name in names(tab) { found.push("{name}: {sizes[i]}") }
+  found
+}
+
+fn save_buttons(tab: BrowserTab) -> List<Text> { tab.texts(css(".save")) }
+
+fn choose(tab: BrowserTab, label: Str) {
+  for step in ["Ideas", label, "Stretch"] { tab.click(step) }
+}
+
+fn open_ada() -> BrowserTab {
+  tab = open_with(idea("Plate back"))
+  keep_as(tab, "Ada")
+  choose(tab, "Trumpeter")
+  keep_as(tab, "Tru")
+  choose(tab, "Big hunter")
+  tab.click("Open Ada")
+  expect signs(tab) == [tru, old_ada]
+  tab
+}
+
+test "the Save button shows only while the bench differs from the beast" {
+  tab = open_ada()
+  expect save_buttons(tab) == []
+  tab.type("Tail bones", "28")
+  expect save_buttons(tab) == [save_ada] and signs(tab) == [tru, old_ada]
+  tab.type("Tail bones", "26")
+  expect save_buttons(tab) == []
+}
+
+test "a saved beast keeps its name and its place, in other tabs and after a reload" {
+  (tab, second) = (open_ada(), open_tab("/"))
+  tab.click("Help it stand on two legs")
+  wait(1s)
+  tab.click("Tail bones: 26 → 30")
+  tab.type("Name your beast", "Zed")
+  tab.click(save_ada)
+  expect tab.is_visible("Saved the changes to Ada.") and signs(tab) == [tru, new_ada]
+  expect tab.texts(css(".plaque h2")) == ["Ada the Placosaurus spinicauda"]
+  expect save_buttons(tab) == []
+  wait(1s)
+  expect signs(second) == [tru, new_ada]
+  crash_and_reopen(tab)
+  expect signs(tab) == [tru, new_ada]
+}
+
+test "saving isn't a step of Undo, so the old beast can be saved again" {
+  tab = open_ada()
+  tab.type("Tail bones", "30")
+  for step in [save_ada, "Undo"] { tab.click(step) }
+  expect tab.value("Tail bones") == "26" and signs(tab) == [tru, new_ada]
+  tab.click(save_ada)
+  expect signs(tab) == [tru, old_ada]
+  tab.click("Redo")
+  expect tab.value("Tail bones") == "30" and save_buttons(tab) == [save_ada]
+}
+
+type Ending = idea | surprise | reload | slider_elsewhere | removal | removal_elsewhere | undo
+
+test "once the work has ended, nothing but opening the beast brings the button back" {
+  (tab, second) = (open_ada(), open_tab("/"))
+  tab.type("Tail bones", "28")
+  wait(1s)
+  expect save_buttons(tab) == [save_ada] and save_buttons(second) == []
+
+  ending = each(Ending.all)
+  match ending {
+    :idea => choose(tab, "Living tank")
+    :surprise => tab.click("Surprise me")
+    :reload => tab.reload()
+    :slider_elsewhere => second.type("Neck bones", "12")
+    :removal => tab.click("Remove Ada")
+    :removal_elsewhere => second.click("Remove Ada")
+    :undo => {
+      for _ in 0..2 { tab.click("Undo") }
+      expect tab.texts(css(".plaque h2")) == ["Megavenator bipes"]
+    }
+  }
+
+  wait(1s)
+  expect save_buttons(tab) == []
+
+  match ending {
+    :idea | :surprise => tab.click("Undo")
+    :removal => tab.click("Put back Ada")
+    :removal_elsewhere => second.click("Put back Ada")
+    :undo => for _ in 0..2 { tab.click("Redo") }
+    :reload | :slider_elsewhere => {}
+  }
+
+  wait(1s)
+  expect save_buttons(tab) == []
+  tab.type("Neck bones", "15")
+  expect save_buttons(tab) == []
+  tab.click("Open Ada")
+  tab.type("Neck bones", "15")
+  expect save_buttons(tab) == [save_ada]
+}
+
+test "adding makes a separate beast, and moves the work to it" {
+  tab = open_ada()
+  tab.type("Tail bones", "28")
+  tab.type("Name your beast", "Bo")
+  tab.click("Add to my hall")
+  expect signs(tab) == ["Bo: 9.9 m long, 5,442 kg", tru, old_ada]
+  tab.type("Tail bones", "30")
+  expect save_buttons(tab) == ["Save changes to Bo"]
+  tab.click("Save changes to Bo")
+  expect signs(tab) == ["Bo: 9.3 m long, 5,553 kg", tru, old_ada]
+}
+
+test "a beast that goes by its species takes its new species' name" {
+  tab = open_with(idea("Plate back"))
+  for step in ["Add to my hall", "Parts", "Giant club", "Save changes to Placosaurus spinicauda"] {
+    tab.click(step)
+  }
+
+  expect tab.is_visible("Saved the changes to Placosaurus destructor.")
+  expect signs(tab) == ["Placosaurus destructor: 9.6 m long, 5,717 kg"]
+}
+
+test "with the longest name, the Save button fits a phone and works by keyboard" {
+  tab = open_with(idea("Plate back"))
+  tab.resize(390, 800)
+  name = "W".repeat(40)
+  keep_as(tab, name)
+  tab.type("Tail bones", "28")
+  save = "Save changes to {name}"
+  (button, panel) = (tab.bounding_box(save), tab.bounding_box(css(".controls")))
+  add = tab.bounding_box("Add to my hall")
+  expect panel.x < button.x and button.x + button.width < panel.x + panel.width
+  expect add.y + add.height < button.y and button.y + button.height < panel.y + panel.height
+  expect not tab.overflows_horizontally(save) and not tab.overflows_horizontally(css("html"))
+
+  tab.focus("Name your beast")
+  for _ in 0..2 { tab.press("tab") }
+  expect tab.is_focused(save)
+  tab.press("enter")
+  expect signs(tab) == ["{name}: 9.9 m long, 5,442 kg"]
+  expect tab.is_focused(css(".controls .name-form"))
+}
+
+test "the Save button isn't printed" {
+  tab = open_ada()
+  tab.type("Tail bones", "28")
+  expect tab.is_visible(save_ada)
+  tab.set_printing(true)
+  expect not tab.is_visible(save_ada)
+}
+
+test "a design that another beast has isn't saved, and the notice says whose it is" {
+  tab = open_ada()
+  tab.type("Tail bones", "28")
+  keep_as(tab, "Bo")
+  hall = signs(tab)
+  tab.type("Tail bones", "26")
+  tab.click("Save changes to Bo")
+  expect tab.is_visible("Ada already has this design, so the changes to Bo weren't saved.")
+  expect signs(tab) == hall
+  tab.type("Tail bones", "30")
+  tab.click("Save changes to Bo")
+  expect signs(tab) == ["Bo: 9.3 m long, 5,553 kg", tru, old_ada]
+}
