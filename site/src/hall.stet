@@ -47,7 +47,8 @@ pub fn save_changes(resident: Resident, design: Design) {
     return
   }
 
-  toasts.show("Saved the changes to {name}.", kind: :success)
+  // If the browser's storage is full, the slot has a notice of its own.
+  if not @saved.has_failed { toasts.show("Saved the changes to {name}.", kind: :success) }
 }
 
 pub action remove(resident: Resident) {

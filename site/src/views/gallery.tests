@@ -174,3 +174,110 @@ test "a design that another beast has isn't saved, and the notice says whose it 
   tab.click("Save changes to Bo")
   expect signs(tab) == ["Bo: 9.3 m long, 5,553 kg", tru, old_ada]
 }
+
+test "an idea ends the work even if it's the design that's on the bench" {
+  tab = open_ada()
+  choose(tab, "Plate back")
+  tab.type("Tail bones", "28")
+  expect save_buttons(tab) == []
+}
+
+test "a rename starts the work, and an Undo of what came before it ends it" {
+  tab = open_ada()
+  tab.type("Tail bones", "28")
+  tab.reload()
+  tab.type("Tail bones", "26")
+  keep_as(tab, "Zed")
+  tab.type("Tail bones", "30")
+  tab.click("Undo")
+  expect tab.value("Tail bones") == "26"
+  tab.click("Redo")
+  expect save_buttons(tab) == ["Save changes to Zed"]
+  for _ in 0..2 { tab.click("Undo") }
+  expect tab.value("Tail bones") == "28" and save_buttons(tab) == []
+}
+
+test "opening or renaming the same beast again doesn't move the start of the work" {
+  tab = open_ada()
+  tab.type("Tail bones", "28")
+  for step in ["Open Ada", "Undo"] { tab.click(step) }
+  expect tab.value("Tail bones") == "28"
+  tab.click(save_ada)
+  keep_as(tab, "Zed")
+  tab.click("Undo")
+  expect tab.value("Tail bones") == "26" and save_buttons(tab) == ["Save changes to Zed"]
+}
+
+test "undoing the opening of another beast doesn't offer to save the first one over it" {
+  tab = open_ada()
+  tab.type("Tail bones", "28")
+  for step in ["Open Tru", "Undo"] { tab.click(step) }
+  expect tab.value("Tail bones") == "28" and save_buttons(tab) == []
+}
+
+test "a drag of many values is one step back to the start of the work" {
+  tab = open_ada()
+  width = tab.bounding_box("Tail bones").width
+  tab.point_at("Tail bones", 0.5 * width, 15.0)
+  tab.pointer_down()
+  for x in [0.6, 0.7, 0.8] { tab.point_at("Tail bones", x * width, 15.0) }
+  tab.pointer_up()
+  expect save_buttons(tab) == [save_ada]
+  for _ in 0..2 { tab.click("Undo") }
+  expect tab.value("Tail bones") == "34" and save_buttons(tab) == []
+}
+
+test "the work goes on while another tab removes and adds other beasts" {
+  (tab, second) = (open_ada(), open_tab("/"))
+  tab.type("Tail bones", "28")
+  wait(1s)
+  second.click("Remove Tru")
+  keep_as(second, "Bo")
+  tab.type("Tail bones", "30")
+  tab.click(save_ada)
+  wait(1s)
+  expect signs(tab) == ["Bo: 9.9 m long, 5,442 kg", new_ada] and signs(second) == signs(tab)
+}
+
+test "a removal that this tab hasn't heard of yet isn't undone by saving" {
+  tab = open_ada()
+  tab.type("Tail bones", "28")
+  emptied = `{"residents":[],"next_id":3}`
+  tab.store(:unsent, "hall", emptied, is_heard: false)
+  tab.click(save_ada)
+  expect tab.is_visible("Your hall has just changed, so the changes to Ada weren't saved.")
+  expect tab.stored(:unsent, "hall") == emptied
+  expect signs(tab) == [] and save_buttons(tab) == []
+}
+
+test "a beast that was put back and then changed can't be put back a second time" {
+  tab = open_ada()
+  for step in ["Remove Ada", "Put back Ada", "Open Ada"] { tab.click(step) }
+  tab.type("Tail bones", "30")
+  tab.click(save_ada)
+  expect tab.count(css(".away button")) == 0
+  tab.click("Put it back")
+  expect signs(tab) == [tru, new_ada]
+}
+
+test "a removed beast is offered again, under its own name, once another is done with its design" {
+  tab = open_ada()
+  tab.type("Tail bones", "28")
+  keep_as(tab, "Bo")
+  tab.click("Remove Ada")
+  tab.type("Tail bones", "26")
+  tab.click("Save changes to Bo")
+  expect tab.count(css(".away button")) == 0
+  tab.type("Tail bones", "30")
+  for step in ["Save changes to Bo", "Put back Ada"] { tab.click(step) }
+  expect signs(tab) == ["Bo: 9.3 m long, 5,553 kg", tru, old_ada]
+}
+
+test "a save that the browser refuses isn't called saved" {
+  tab = open_ada()
+  tab.type("Tail bones", "30")
+  tab.set_storage_full(true)
+  tab.click(save_ada)
+  expect tab.is_visible("Your changes couldn't be saved on this device.")
+  expect not tab.is_visible("Saved the changes to Ada.")
+}
