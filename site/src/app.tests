@@ -1,4 +1,4 @@
-import test_tabs { css, open_tab }
+import test_tabs { BoundingBox, css, open_tab }
 import ./drawing/casts
 import ./helpers { crash_and_reopen, idea, open_with }
 
@@ -88,6 +88,54 @@ test "on a phone, upright or sideways, the verdict stays in sight while a slider
   expect tab.texts(css(".verdict")) == ["Stands on four legs"]
   tab.press_in("Tail bones", "right")
   expect tab.value("Tail bones") == "30" and tab.texts(css(".verdict")) == ["Stands on two legs"]
+}
+
+fn is_between(box: BoundingBox, top: F64, bottom: F64) -> Bool {
+  top <= box.y and box.y + box.height <= bottom
+}
+
+test "beside the picture, the sliders follow the page down to the see-saw" {
+  tab = open_with(idea("Plate back"))
+  tab.resize(1280, 800)
+  tab.type("Tail bones", "29")
+  see_saw = tab.bounding_box(css(".see-saw"))
+  expect see_saw.y > 800.0
+  tab.scroll_by(css("html"), 0.0, (see_saw.y + see_saw.height - 800.0).ceil())
+
+  for caption in ["Tips forward", "Level"] {
+    expect tab.texts(css(".see-saw figcaption")) == [caption]
+    expect is_between(tab.bounding_box(css(".see-saw")), 0.0, 800.0)
+    panel = tab.bounding_box(css(".controls"))
+    expect is_between(panel, 0.0, 800.0)
+    sliders = tab.bounding_boxes(css(".slider"))
+    expect sliders.size == 6 and sliders.all(it => is_between(it, panel.y, panel.y + panel.height))
+    tab.press_in("Tail bones", "right")
+  }
+}
+
+test "on a short screen, every control can be brought into sight, clear of a notice" {
+  (width, height) = each((1280, 560), (844, 390))
+  tab = open_with(idea("Plate back"))
+  tab.resize(width, height)
+  for step in ["Add to my hall", "Parts", "Giant club"] { tab.click(step) }
+  tab.scroll_by(css("html"), 0.0, 400.0)
+  (panel, notice) = (tab.bounding_box(css(".controls")), tab.bounding_box(css(".toast")))
+  expect is_between(panel, 0.0, notice.y)
+
+  controls = css(".controls button, .controls input")
+  var seen = Set<Int>()
+  tab.scroll_by(css(".cabinet"), 0.0, -1000.0)
+  for _ in 0..6 {
+    window = tab.bounding_box(css(".cabinet"))
+    for i, box in tab.bounding_boxes(controls) {
+      if is_between(box, window.y, window.y + window.height) { seen.add(i) }
+    }
+
+    tab.scroll_by(css(".cabinet"), 0.0, 100.0)
+  }
+
+  // There are four drawers, 14 parts, a slider, the name box and its two buttons.
+  expect seen.size == 22 and tab.count(controls) == 22
 }
 
 test "the drawing and the plaque still agree after random play" {

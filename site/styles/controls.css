@@ -1,13 +1,14 @@
 .controls {
-  padding: 0.5rem 1.1rem 1.1rem;
   border: 1px solid var(--border);
   border-radius: 12px;
   background: var(--card);
 }
 
+.cabinet { padding: 0.5rem 1.1rem 1.1rem; }
+
 .verdict {
   display: none;
-  margin: -0.5rem -1.1rem 0;
+  margin: 0;
   border-bottom: 1px solid var(--plaque-edge);
   border-radius: 11px 11px 0 0;
   background: var(--plaque);

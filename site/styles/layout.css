@@ -49,6 +49,20 @@ h1 { font-size: 1.75rem; }
 .stage .zoomable-buttons { inset: calc(100% + 0.5rem) 0.5rem auto auto; }
 .controls { grid-area: controls; }
 
+/* Beside the picture, the controls follow the page down to the see-saw. If the screen is too short
+   for them, they scroll inside their panel, which stops short of where a notice would cover it. */
+@media (width >= 50rem) {
+  .controls {
+    position: sticky;
+    top: 0.5rem;
+    display: flex;
+    flex-direction: column;
+    max-height: calc(100dvh - 5rem);
+  }
+
+  .cabinet { overflow-y: auto; scroll-padding-block: 0.5rem; }
+}
+
 /* On a phone, the picture stays in sight while the sliders scroll under it. */
 @media (width < 50rem) {
   .museum { padding-inline: 0.75rem; }

@@ -24,37 +24,39 @@ pub view Controls() {
   <section class="controls" aria-label="Design your beast">
     // This is for a phone, where the plaque is out of sight. A screen reader hears the plaque's.
     <p class="verdict" aria-hidden="true">{words.verdict(bench.mount)}</p>
-    <tabs.Tabs
-      id="drawers"
-      aria-label="What to change"
-      items={Drawer.all}
-      selected={@drawer}
-      on.select={@drawer = value}
-    >
-      view label(item) { {item.label} }
-    </tabs.Tabs>
-    <tabs.Panel id="drawers">
-      match @drawer {
-        :stretch => {
-          <Sliders title="Neck" dials={[Dial.neck_bones, Dial.neck_bone_length]}/>
-          <Sliders title="Tail" dials={[Dial.tail_bones, Dial.tail_bone_length]}/>
-          <Sliders title="Legs" dials={[Dial.hind_leg_length, Dial.front_leg_length]}/>
+    <div class="cabinet">
+      <tabs.Tabs
+        id="drawers"
+        aria-label="What to change"
+        items={Drawer.all}
+        selected={@drawer}
+        on.select={@drawer = value}
+      >
+        view label(item) { {item.label} }
+      </tabs.Tabs>
+      <tabs.Panel id="drawers">
+        match @drawer {
+          :stretch => {
+            <Sliders title="Neck" dials={[Dial.neck_bones, Dial.neck_bone_length]}/>
+            <Sliders title="Tail" dials={[Dial.tail_bones, Dial.tail_bone_length]}/>
+            <Sliders title="Legs" dials={[Dial.hind_leg_length, Dial.front_leg_length]}/>
+          }
+          :body => {
+            <Sliders
+              title="Back and hips"
+              dials={[Dial.back_bones, Dial.hip_bones, Dial.back_bone_length]}
+            />
+            <Sliders title="Belly" dials={[Dial.rib_length]}/>
+            <p class="muted">
+              "Each back bone carries one pair of ribs. Longer ribs hold a bigger belly, and bigger armor too."
+            </p>
+          }
+          :parts => <Parts design={bench.design}/>
+          :ideas => <Ideas/>
         }
-        :body => {
-          <Sliders
-            title="Back and hips"
-            dials={[Dial.back_bones, Dial.hip_bones, Dial.back_bone_length]}
-          />
-          <Sliders title="Belly" dials={[Dial.rib_length]}/>
-          <p class="muted">
-            "Each back bone carries one pair of ribs. Longer ribs hold a bigger belly, and bigger armor too."
-          </p>
-        }
-        :parts => <Parts design={bench.design}/>
-        :ideas => <Ideas/>
-      }
-    </tabs.Panel>
-    <NameForm/>
+      </tabs.Panel>
+      <NameForm/>
+    </div>
   </section>
 }
 
