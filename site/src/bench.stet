@@ -19,7 +19,7 @@ var held: Dial? = none
 
 // The beast in the hall that the child is working on, and how many steps Undo can take before it
 // goes back past the start of that work.
-data Work { id: Int, steps: Int = 0 }
+data Work { id: Int, steps: Size = 0 }
 
 var work: Work? = none
 
@@ -64,26 +64,24 @@ pub fn surprise() { start_from(examples.surprise(Random.below(1_000_000_000))) }
 pub fn step_back() {
   var earlier = copy @design
   if not @history.undo(edit earlier) { return }
-  count_steps(-1)
+  if edit @work is some(work) and work.steps > 0 { work.steps -= 1 } else { end_work() }
   put_on_bench(earlier)
 }
 
 pub fn step_forward() {
   var later = copy @design
   if not @history.redo(edit later) { return }
-  count_steps(1)
+  count_step()
   put_on_bench(later)
 }
 
 fn record_step() {
   @history.record(@design)
-  count_steps(1)
+  count_step()
 }
 
-fn count_steps(change: Int) {
-  current = @work else return
-  steps = current.steps + change
-  @work = if steps < 0 { none } else { Work { ..current, steps } }
+fn count_step() {
+  if edit @work is some(work) { work.steps += 1 }
 }
 
 fn put_on_bench(changed: Design) {
