@@ -72,8 +72,14 @@ run time that's described below passes.
 
 - No two beasts share an id or a design, even in a save that was edited by hand.
 - Adding, renaming, removing or putting back one beast leaves the others as they were, in their order.
-- Each beast on a tab's list of removals is either in the hall or offered to be put back, never both,
-  and no design is offered twice. That every removal reaches the list is only tested.
+- **Saving changes gives one beast its new design, in its old place. The others keep their names,
+  designs and order, and no beast comes or goes.** That it's the beast that the button names, and the
+  name that it's given, are only tested.
+- A save is refused only if another beast has that design, or this one is no longer in the hall as
+  the tab last saw it. Then nothing changes.
+- Each design on a tab's list of removals is either in the hall or offered to be put back, never
+  both, and none is offered twice. Changes to the beasts in the hall never rename one that's away,
+  or take it off the list. That every removal reaches the list is only tested.
 
 **Panics**
 
@@ -112,7 +118,11 @@ reload.
   tested on made-up figures, and its sentence isn't tested on the page.
 - That the offers vanish at any change, that Help works by keyboard, and that the verdict stays in
   sight on a phone.
-- The rest of the labels, the plaque, Undo and saving.
+- Which beast the child is working on, and when that ends. That the Save button shows just then,
+  works by keyboard, fits a phone and isn't printed.
+- That the sliders follow the page to the see-saw, and that every control under Parts can be reached
+  on a short screen.
+- The rest of the labels, the plaque, Undo and the browser's storage.
 - That the hall's buttons act on the right beast, in two tabs too, and that reading a save loses no
   beast that can be read.
 - That the "Put back" buttons come latest first, with the names that their beasts had last.
@@ -164,6 +174,12 @@ reload.
   the hall, latest first. A design has one at most, with the name that it had last, and none while
   it's in the hall. If another tab adds that design and removes it again, the button comes back with
   the newer name.
+- Work that has ended doesn't start again at an Undo, a Redo or a "Put back". Any idea ends it, even
+  the one that's on the bench. Opening or renaming the beast that she's already working on doesn't
+  move the start, so an Undo of earlier changes to it carries the work on.
+- Saving leaves what's typed in the name box. It keeps no copy of the old design, except in Undo.
+- A beast that was put back and then changed has no "Put back" button for its old design. If a removed
+  beast's design is saved to another beast, its button goes until that design is free again.
 - There's no saved bin. Undo and the "Put back" buttons end at a reload, and a rename is final.
 - A beast that's put back in the hall returns to its old place. If the browser's storage was cleared
   meanwhile and a newcomer has that place, it goes first.
@@ -184,6 +200,8 @@ reload.
   enough:".
 - The search takes about half a second, in a worker. If the worker can't be loaded, as when the
   network has gone, the page does the search itself and pauses for that long.
+- Beside the picture, a panel of controls that's too tall for the screen scrolls by itself. It stops
+  short of the bottom, so that a notice doesn't cover its buttons.
 - The see-saw's list is seven sentences at most, in a fixed order, so it doesn't use data_table.
 - The page uses Stet's look, tabs, toasts, icons, zoomable and undo. The zoom buttons are hidden on
   a phone, where they'd cover the labels, so pinch there.
