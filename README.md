@@ -78,8 +78,8 @@ run time that's described below passes.
 - A save is refused only if another beast has that design, or this one is no longer in the hall as
   the tab last saw it. Then nothing changes.
 - Each design on a tab's list of removals is either in the hall or offered to be put back, never
-  both, and none is offered twice. Changes to the beasts in the hall never rename one that's away,
-  or take it off the list. That every removal reaches the list is only tested.
+  both, and none is offered twice. Saving changes to a beast never renames one that's away, or takes
+  it off the list. That every removal reaches the list is only tested.
 
 **Panics**
 
@@ -201,7 +201,7 @@ reload.
 - The search takes about half a second, in a worker. If the worker can't be loaded, as when the
   network has gone, the page does the search itself and pauses for that long.
 - Beside the picture, a panel of controls that's too tall for the screen scrolls by itself. It stops
-  short of the bottom, so that a notice doesn't cover its buttons.
+  short of the bottom, so that its buttons can be scrolled clear of a notice.
 - The see-saw's list is seven sentences at most, in a fixed order, so it doesn't use data_table.
 - The page uses Stet's look, tabs, toasts, icons, zoomable and undo. The zoom buttons are hidden on
   a phone, where they'd cover the labels, so pinch there.
