@@ -18,15 +18,16 @@ It's written in Stet, whose pages are experimental. It has been tried only in Ch
 
 ## The rules
 
-These are proved for every design, of the values that the page draws from, as long as the check at
-run time that's described below passes.
+These rules are proved for every design, as long as it passes the check under "Checked at run time".
+The proofs cover the numbers, shapes and lists that the page works from. That the screen shows them,
+that a button acts on the right beast, and that the browser keeps the hall, are only tested.
 
 **The stance**
 
 - **A beast stands on two legs only if its balance point is over the middle of its hind feet.** Those
   are within a step of its hips: a quarter of the leg's length forward, or 15% back.
 - It goes on four only if none of 25 poses brings that point within a step. They run from a fully
-  curled tail to a back that's raised 28°. The distance that it misses by is that of the closest.
+  curled tail to a back that's raised 28°. Its *miss* is how far off the closest pose is.
 - A beast that balances as it is doesn't lean. If the plaque calls one on two legs front-heavy or
   tail-heavy, that's the side of its hips on which it balanced before it leaned.
 - The balance point is where the estimated weights would balance on a see-saw, to the millimeter.
@@ -42,7 +43,7 @@ run time that's described below passes.
   than those or its length call for. The hind pair's share is half of the beast's weight, and the
   front pair's a quarter, rounded down to the gram, with or without a post. Arms in the air have none.
 - Of two legs of the same length, the one that's built for more weight is never the thinner.
-- The plaque's sentence about a pair's share is chosen exactly when that share is more than its load.
+- The plaque says that a pair is "still built for" its share exactly when it carries less than that.
 
 **The drawing**
 
@@ -60,26 +61,30 @@ run time that's described below passes.
 
 - **The see-saw is level exactly when the beast stands on two legs.** On four, it tips to the side
   that the beast misses on. That the plank is drawn so, and the plaque words it so, is only tested.
-- **The kilograms in its list add up to the beast's weight,** rounded to the kilogram.
+- **The kilograms in its list add up to the beast's weight,** rounded to the kilogram, since Body
+  gets whatever is left. Each part's own weight is only tested.
 - **An offer that's said to work puts the beast on two legs, and a "closer" one makes its miss
   smaller.** Each changes one slider or one part, and nothing else. That the offers on the page are
   for the beast that's on the bench is only tested.
-- Help says that no one change is enough only if no swap works, and no setting of those that it's
-  meant to try. None of those settings gets closer than the one that it then offers, and it gives up
-  only if none makes the miss smaller.
+- Help says that no one change is enough only if no swap and no slider setting works. It then offers
+  the setting that gets closest, and gives up only if none makes the miss smaller. For the skull, ribs
+  and legs, this covers only multiples of 10 cm.
 
 **The hall**
 
 - No two beasts share an id or a design, even in a save that was edited by hand.
 - Adding, renaming, removing or putting back one beast leaves the others as they were, in their order.
 - **Saving changes gives one beast its new design, in its old place. The others keep their names,
-  designs and order, and no beast comes or goes.** That it's the beast that the button names, and the
-  name that it's given, are only tested.
-- A save is refused only if another beast has that design, or this one is no longer in the hall as
-  the tab last saw it. Then nothing changes.
-- Each design on a tab's list of removals is either in the hall or offered to be put back, never
-  both, and none is offered twice. Saving changes to a beast never renames one that's away, or takes
-  it off the list. That every removal reaches the list is only tested.
+  designs and order, and no beast comes or goes.** That it gets the bench's design and the right name
+  is only tested.
+- The hall refuses those changes only if another beast has that design, or this one has just been
+  changed or removed elsewhere. Then nothing changes. A browser whose storage is full can still fail
+  to keep them, and the page warns of that.
+- "Put back" never offers a design twice, or one that's in the hall. It offers every other design on
+  the tab's list of removed beasts.
+- Saving changes leaves a removed beast on that list, with its name, unless it has been put back or
+  its design added again. Changes that are saved to that returned beast take it off the list. That
+  every removal reaches the list is only tested.
 
 **Panics**
 
@@ -123,8 +128,7 @@ reload.
 - That the sliders follow the page to the see-saw, and that every control under Parts can be reached
   on a short screen.
 - The rest of the labels, the plaque, Undo and the browser's storage.
-- That the hall's buttons act on the right beast, in two tabs too, and that reading a save loses no
-  beast that can be read.
+- That the hall's buttons work in two tabs, and that reading a save loses no beast that can be read.
 - That the "Put back" buttons come latest first, with the names that their beasts had last.
 
 ## The see-saw and Help
