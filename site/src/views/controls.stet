@@ -10,6 +10,7 @@ import ../rules/words
 import ./gallery { NameForm }
 import ./portrait { Portrait }
 import ./skeleton { Casting }
+import ./slider { Slider }
 
 table Drawer | label: Str {
   stretch    | "Stretch"
@@ -65,26 +66,6 @@ view Sliders(title: Str, dials: [Dial]) {
     <legend>{title}</legend>
     for dial in dials { <Slider dial={dial}/> }
   </fieldset>
-}
-
-view Slider(dial: Dial) {
-  live amount = bench.design.get(dial)
-  live reading = if dial.is_length { "{@amount} cm" } else { "{@amount}" }
-
-  <label class="slider">
-    <span>{dial.label}</span>
-    <b aria-hidden="true">{@reading}</b>
-    <input
-      type="range"
-      aria-label={dial.label}
-      aria-valuetext={@reading}
-      min={dial.low}
-      max={dial.high}
-      value={@amount}
-      on.input={bench.slide(dial, value)}
-      on.change={bench.let_go()}
-    />
-  </label>
 }
 
 view Parts(design: Design) {
