@@ -17,6 +17,10 @@ pub fn open_with(design: Design) -> BrowserTab {
   tab
 }
 
+pub fn choose(tab: BrowserTab, label: Str) {
+  for step in ["Ideas", label, "Stretch"] { tab.click(step) }
+}
+
 pub fn keep_as(tab: BrowserTab, name: Str) {
   tab.type("Name your beast", name)
   tab.press_in("Name your beast", "enter")

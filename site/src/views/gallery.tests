@@ -1,5 +1,5 @@
 import test_tabs { BrowserTab, css, open_tab, wait }
-import ../helpers { crash_and_reopen, idea, keep_as, names, open_with }
+import ../helpers { choose, crash_and_reopen, idea, keep_as, names, open_with }
 
 with test_tabs
 
@@ -16,10 +16,6 @@ fn signs(tab: BrowserTab) -> List<Text> {
 }
 
 fn save_buttons(tab: BrowserTab) -> List<Text> { tab.texts(css(".save")) }
-
-fn choose(tab: BrowserTab, label: Str) {
-  for step in ["Ideas", label, "Stretch"] { tab.click(step) }
-}
 
 fn open_ada() -> BrowserTab {
   tab = open_with(idea("Plate back"))
