@@ -1,5 +1,6 @@
-import test_tabs { BrowserTab, css, open_blank_tab }
-import ../helpers { choose, keep_as }
+import test_tabs { BrowserTab, css, open_blank_tab, wait }
+import ../helpers { choose, idea, keep_as }
+import ../rules/design { Dial }
 
 with test_tabs
 
@@ -60,4 +61,123 @@ test "a finger's drag or tap sets a slider, as one step of Undo" {
   expect tab.texts(css(".slider b"))[2] == "6" and tab.value("Tail bones") == "6"
   tab.click("Undo")
   expect tab.value("Tail bones") == "26"
+}
+
+table drawer_of(dial: Dial) -> Str {
+  :skull_length => "Parts"
+  :back_bones or :hip_bones or :back_bone_length or :rib_length => "Body"
+  else          => "Stretch"
+}
+
+// Brings a slider to the middle of the space under the picture.
+fn reach(tab: BrowserTab, dial: Dial) {
+  tab.click(drawer_of(dial))
+  tab.scroll_by(css("html"), 0.0, (tab.bounding_box(dial.label).y - 500.0).round())
+  wait(1s)
+}
+
+// The design, each knob, and what Undo and Redo can do.
+fn bench_state(tab: BrowserTab, dial: Dial) -> (Text?, Text, List<Text>) {
+  (tab.stored(:unsent, "bench"), tab.value(dial.label), tab.texts(css("header button:enabled")))
+}
+
+// Each is a finger's way from where it landed, in pixels.
+const swipes: List<List<(F64, F64)>> = [
+  [(0.0, -60.0)],
+  [(0.0, 60.0)],
+  [(50.0, -60.0)],
+  [(-50.0, 60.0)],
+  [(9.0, 0.0), (9.0, -60.0)],
+  [(0.0, -60.0), (-70.0, 0.0)],
+  [(0.0, -60.0), (0.0, 0.0)],
+]
+
+test "no swipe that scrolls changes anything, from any part of any slider" {
+  set_time_limit(120s)
+  dial = each(Dial.all)
+  tab = open_phone()
+  tab.click("Undo")
+  reach(tab, dial)
+  before = bench_state(tab, dial)
+  for i, swipe in swipes {
+    reach(tab, dial)
+    (top, x) = (page_top(tab), 20.0 + 48.0 * F64(i))
+    var has_scrolled = false
+    tab.finger_down(dial.label, x, 15.0)
+    for (right, down) in swipe {
+      expect bench_state(tab, dial) == before
+      tab.finger_move(dial.label, x + right, 15.0 + down + top - page_top(tab))
+      if page_top(tab) != top { has_scrolled = true }
+    }
+
+    tab.finger_up()
+    expect has_scrolled and bench_state(tab, dial) == before
+  }
+}
+
+test "a finger that joins a swipe, or is interrupted, changes nothing" {
+  tab = open_phone()
+  reach(tab, :tail_bones)
+  before = bench_state(tab, :tail_bones)
+  tab.finger_down(neck_length, 100.0, 15.0)
+  tab.finger_move(neck_length, 100.0, -45.0)
+  wait(1s)
+  tab.finger_down("Tail bones", 300.0, 15.0, finger: 2)
+  for finger in [2, 1] { tab.finger_up(finger) }
+  expect bench_state(tab, :tail_bones) == before
+
+  wait(1s)
+  touch(tab, "Tail bones", 0.9)
+  tab.cancel_touch()
+  expect bench_state(tab, :tail_bones) == before
+  tab.press_in("Tail bones", "right")
+  expect tab.value("Tail bones") == "27"
+}
+
+// A test's page doesn't glide by itself, so the wheel keeps it moving.
+test "a tap that stops the page gliding after a swipe changes nothing" {
+  tab = open_phone()
+  reach(tab, :tail_bones)
+  before = bench_state(tab, :tail_bones)
+  tab.finger_down(neck_length, 100.0, 15.0)
+  tab.finger_move(neck_length, 100.0, -45.0)
+  tab.finger_up()
+  for _ in 0..10 {
+    wait(30ms)
+    tab.scroll_by(css("html"), 0.0, 2.0)
+  }
+
+  touch(tab, "Tail bones", 0.99)
+  wait(1s)
+  tab.finger_up()
+  expect bench_state(tab, :tail_bones) == before
+
+  touch(tab, "Tail bones", 0.99)
+  tab.finger_up()
+  expect tab.value("Tail bones") == "60"
+}
+
+test "every slider takes a tap, a slow press and a sideways drag, each as one step of Undo" {
+  set_time_limit(120s)
+  dial = each(Dial.all)
+  tab = open_phone()
+  reach(tab, dial)
+  width = tab.bounding_box(dial.label).width
+  touch(tab, dial.label, 0.01)
+  tab.finger_up()
+  expect tab.value(dial.label) == "{dial.low}"
+
+  touch(tab, dial.label, 0.99)
+  wait(2s)
+  tab.finger_up()
+  expect tab.value(dial.label) == "{dial.high}"
+
+  // Once a drag has begun, it may wander up or down.
+  touch(tab, dial.label, 0.6)
+  for (x, y) in [(0.4 * width, 40.0), (0.0, -250.0)] { tab.finger_move(dial.label, x, y) }
+  tab.finger_up()
+  for setting in [dial.low, dial.high, dial.low, idea("Plate back").get(dial)] {
+    expect tab.value(dial.label) == "{setting}"
+    tab.click("Undo")
+  }
 }
