@@ -127,6 +127,8 @@ reload.
   works by keyboard, fits a phone and isn't printed.
 - That the sliders follow the page to the see-saw, and that every control under Parts can be reached
   on a short screen.
+- All that's under "Fingers and the mouse". That's tried on Chromium's emulated touch screen, and not
+  on a real phone.
 - The rest of the labels, the plaque, Undo and the browser's storage.
 - That the hall's buttons work in two tabs, and that reading a save loses no beast that can be read.
 - That the "Put back" buttons come latest first, with the names that their beasts had last.
@@ -165,6 +167,13 @@ reload.
 - She's still working on Ada afterward. Saving isn't a step of Undo, and leaves the bench alone.
 - **If another beast in the hall already has the bench's design, nothing is saved,** and a notice
   names that beast. The ticket doesn't cover this, and no two beasts may share a design.
+
+## Fingers and the mouse
+
+- **Scrolling never changes a beast,** or Undo and Redo, whichever slider the swipe starts on. Nor
+  does a finger that joins a swipe, or one that stops the page while it glides on afterward.
+- A tap sets a slider as the finger lifts, however long it rested. A drag takes hold once it has gone
+  20 px, more sideways than up or down. Each is one step of Undo.
 
 ## What was decided
 
@@ -214,4 +223,5 @@ reload.
 
 In site/src, `rules/` goes from a design to a mounted beast, its see-saw and Help's advice, and has
 the hall's roster. `drawing/` turns a beast into shapes. Neither has vars or views. `bench.stet` and
-`hall.stet` hold the state, and `views/` paints it.
+`hall.stet` hold the state, and `views/` paints it. `presses.stet` knows which presses a slider should
+ignore.
