@@ -1,6 +1,7 @@
 import test_tabs { BrowserTab, css, open_blank_tab, wait }
-import ../helpers { choose, idea, keep_as }
+import ../helpers { choose, idea, keep_as, open_with }
 import ../rules/design { Dial }
+import ../rules/point { Point }
 
 with test_tabs
 
@@ -180,4 +181,66 @@ test "every slider takes a tap, a slow press and a sideways drag, each as one st
     expect tab.value(dial.label) == "{setting}"
     tab.click("Undo")
   }
+}
+
+fn middle(tab: BrowserTab, target: Str) -> Point {
+  box = tab.bounding_box(target)
+  Point(box.x + box.width / 2.0, box.y + box.height / 2.0)
+}
+
+// These two press a place on the screen, whatever is there.
+fn tap_at(tab: BrowserTab, place: Point) {
+  tab.finger_down(css(".museum"), place.x, place.y - page_top(tab))
+  tab.finger_up()
+}
+
+fn click_at(tab: BrowserTab, place: Point) {
+  tab.point_at(css(".museum"), place.x, place.y - page_top(tab))
+  tab.pointer_down()
+  tab.pointer_up()
+}
+
+fn scroll_to_foot(tab: BrowserTab) {
+  wait(20s)
+  tab.scroll_by(css("html"), 0.0, 5000.0)
+}
+
+test "a double-tap on Open opens the beast as it is, and a later tap works" {
+  tab = open_phone()
+  keep_as(tab, "Ada")
+  choose(tab, "Big hunter")
+  scroll_to_foot(tab)
+  place = middle(tab, "Open Ada")
+  tap_at(tab, place)
+  wait(150ms)
+  tap_at(tab, place)
+  expect plaque(tab) == ada and tab.count(css(".save")) == 0
+  expect tab.value(neck_length) == "15"
+  wait(1s)
+  tap_at(tab, place)
+  expect tab.value(neck_length) == "27"
+}
+
+fn open_hall_of_four() -> BrowserTab {
+  tab = open_with(idea("Plate back"))
+  tab.resize(1280, 690)
+  keep_as(tab, "Ada")
+  for label in ["Trumpeter", "Living tank", "Three horns"] {
+    choose(tab, label)
+    keep_as(tab, label)
+  }
+
+  tab.scroll_by(css(".cabinet"), 0.0, -1000.0)
+  scroll_to_foot(tab)
+  tab
+}
+
+test "a double-click on Open opens the beast as it is, and a later click works" {
+  tab = open_hall_of_four()
+  place = middle(tab, "Open Ada")
+  tab.double_click("Open Ada")
+  expect plaque(tab) == ada and tab.value("Front leg length") == "120"
+  wait(1s)
+  click_at(tab, place)
+  expect tab.value("Front leg length") == "351"
 }
