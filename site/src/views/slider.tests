@@ -1,4 +1,4 @@
-import test_tabs { BrowserTab, css, open_blank_tab, wait }
+import test_tabs { BoundingBox, BrowserTab, css, open_blank_tab, wait }
 import ../helpers { choose, idea, keep_as, open_with }
 import ../rules/design { Dial }
 import ../rules/point { Point }
@@ -201,7 +201,7 @@ fn click_at(tab: BrowserTab, place: Point) {
 }
 
 fn scroll_to_foot(tab: BrowserTab) {
-  wait(20s)
+  wait(6s)
   tab.scroll_by(css("html"), 0.0, 5000.0)
 }
 
@@ -243,4 +243,72 @@ test "a double-click on Open opens the beast as it is, and a later click works" 
   wait(1s)
   click_at(tab, place)
   expect tab.value("Front leg length") == "351"
+}
+
+type Tool = finger | mouse
+
+fn press_at(tab: BrowserTab, tool: Tool, place: Point) {
+  if tool == :finger { tap_at(tab, place) } else { click_at(tab, place) }
+}
+
+fn is_on_a_control(tab: BrowserTab, place: Point) -> Bool {
+  spot = BoundingBox { x: place.x, y: place.y, width: 1.0, height: 1.0 }
+  tab.bounding_boxes(css(".slider input, .choice")).any(control => control.overlaps(spot))
+}
+
+// The window's height decides what comes under the Open button.
+test "a double press on Open gives the hall's beast, whatever comes under the second half" {
+  set_time_limit(120s)
+  tool = each(Tool.all)
+  tab = open_hall_of_four()
+  for drawer in ["Stretch", "Body", "Parts", "Ideas"] {
+    var controls_hit = 0
+    tab.click(drawer)
+    for height in [450, 520, 620] {
+      tab.resize(1280, height)
+      tab.press_in("Open Trumpeter", "enter")
+      scroll_to_foot(tab)
+      place = middle(tab, "Open Ada")
+      if tool == :finger {
+        tap_at(tab, place)
+        wait(250ms)
+        tap_at(tab, place + Point(-8.0, 6.0))
+      } else {
+        tab.double_click("Open Ada")
+      }
+
+      expect plaque(tab) == ada and tab.count(css(".save")) == 0
+      if is_on_a_control(tab, place) { controls_hit += 1 }
+    }
+
+    expect controls_hit >= 2
+  }
+}
+
+test "quick presses on a notice's × don't move the slider that it covered" {
+  (tool, gap) = (each(Tool.all), each(150ms, 450ms))
+  tab = open_phone()
+  keep_as(tab, "Ada")
+  place = middle(tab, "Dismiss")
+  tab.scroll_by(css("html"), 0.0, (middle(tab, "Tail bones").y - place.y).round())
+  expect is_on_a_control(tab, place)
+  for _ in 0..3 {
+    press_at(tab, tool, place)
+    wait(gap)
+  }
+
+  expect tab.count(css(".toast")) == 0 and plaque(tab) == ada
+}
+
+test "quick presses all count if they're on one slider, or aimed at different ones" {
+  tool = each(Tool.all)
+  tab = open_phone()
+  reach(tab, :neck_bones)
+  (bones, length) = (middle(tab, "Neck bones"), middle(tab, neck_length))
+  press_at(tab, tool, bones)
+  expect tab.value("Neck bones") == "12"
+  press_at(tab, tool, bones + Point(20.0, 0.0))
+  expect tab.value("Neck bones") == "13"
+  press_at(tab, tool, length)
+  expect tab.value(neck_length) == "34"
 }
