@@ -174,6 +174,9 @@ reload.
   does a finger that joins a swipe, or one that stops the page while it glides on afterward.
 - A tap sets a slider as the finger lifts, however long it rested. A drag takes hold once it has gone
   20 px, more sideways than up or down. Each is one step of Undo.
+- **The second half of a double-tap or double-click never moves a slider that wasn't under the
+  first,** so Open gives exactly the beast in the hall. A second half is a press within half a second
+  and 40 px of the end of the one before, or any that the browser counts as a double-click.
 
 ## What was decided
 

@@ -1,6 +1,7 @@
 import icons { Icon }
 import widgets/toasts
 import ./bench
+import ./presses
 import ./views/controls { Controls }
 import ./views/gallery { Gallery }
 import ./views/plaque { Plaque }
@@ -11,7 +12,7 @@ import ./views/stage { Stage }
 must only panic explicitly
 
 view Page() {
-  <main class="museum">
+  <main class="museum" on.pointerup={presses.end(event)}>
     <header>
       <hgroup>
         <h1>"The Museum Skeleton"</h1>

@@ -1,4 +1,4 @@
-// A slider that a finger can scroll the page from.
+// A slider that moves only for a press that was meant for it.
 import browser
 import ../bench
 import ../presses
@@ -19,8 +19,11 @@ pub view Slider(dial: Dial) {
   live amount = bench.design.get(dial)
   live reading = if dial.is_length { "{@amount} cm" } else { "{@amount}" }
 
-  fn land(place: Point) {
-    @finger = if presses.is_page_gliding { :ignored } else { :resting(place, none) }
+  fn land(event: PointerEvent) {
+    @finger = :ignored
+    if presses.is_stray(event, dial) { return }
+    presses.begin_on(dial)
+    if not presses.is_page_gliding { @finger = :resting(presses.place_of(event), none) }
   }
 
   fn move_to(place: Point) {
@@ -66,8 +69,9 @@ pub view Slider(dial: Dial) {
       value={@amount}
       on.input={slide(value, event.handle)}
       on.change={bench.let_go()}
-      on.pointerdown={land(Point(event.client_x, event.client_y))}
-      on.pointermove={move_to(Point(event.client_x, event.client_y))}
+      on.mousedown={if presses.is_stray(event, dial) { event.prevent_default() }}
+      on.pointerdown={land(event)}
+      on.pointermove={move_to(presses.place_of(event))}
       on.pointerup={lift()}
       on.pointercancel={@finger = :ignored}
       on.touchstart={@is_touched = true}
