@@ -277,3 +277,59 @@ test "a save that the browser refuses isn't called saved" {
   expect tab.is_visible("Your changes couldn't be saved on this device.")
   expect not tab.is_visible("Saved the changes to Ada.")
 }
+
+fn is_clear_of_notices(tab: BrowserTab, target: Str) -> Bool {
+  notices = tab.bounding_boxes(css(".toast"))
+  tab.bounding_boxes(target).all(box => notices.all(notice => not notice.overlaps(box)))
+}
+
+test "three quick additions leave the sliders' panel clear" {
+  tab = open_with(idea("Plate back"))
+  keep_as(tab, "Ada")
+  for (label, name) in [("Trumpeter", "Tru"), ("Living tank", "Bo")] {
+    choose(tab, label)
+    keep_as(tab, name)
+  }
+
+  tab.type("Tail bones", "28")
+  expect tab.count(css(".toast")) == 3 and is_clear_of_notices(tab, css(".controls"))
+  tab.click("Save changes to Bo")
+  expect signs(tab)[0] == "Bo: 9.1 m long, 3,256 kg"
+}
+
+test "a removal's notice leaves the hall's buttons clear" {
+  tab = open_ada()
+  tab.resize(1280, 720)
+  wait(10s)
+  tab.scroll_by(css("html"), 0.0, 5000.0)
+  tab.click("Remove Tru")
+  expect ["Open Ada", "Remove Ada", "Put back Tru"].all(it => is_clear_of_notices(tab, it))
+}
+
+fn do_notices_fit(tab: BrowserTab, width: Int, height: Int) -> Bool {
+  wait(500ms)
+  not tab.overflows_horizontally(css(".toast, .toast > *"))
+    and tab.bounding_boxes(css(".toast, .toast > *")).all(box => {
+      0.0 <= box.x
+        and box.x + box.width <= F64(width)
+        and 0.0 <= box.y
+        and box.y + box.height <= F64(height)
+    })
+}
+
+test "with the longest name, each notice fits the screen, and its button works" {
+  width = each(390, 1280)
+  tab = open_with(idea("Plate back"))
+  tab.resize(width, 800)
+  name = "W".repeat(40)
+  keep_as(tab, name)
+  expect do_notices_fit(tab, width, 800)
+  tab.type("Tail bones", "28")
+  for step in ["Save changes to {name}", "Remove {name}"] {
+    tab.press_in(step, "enter")
+    expect do_notices_fit(tab, width, 800)
+  }
+
+  tab.click("Put it back")
+  expect signs(tab) == ["{name}: 9.9 m long, 5,442 kg"]
+}
