@@ -333,3 +333,52 @@ test "with the longest name, each notice fits the screen, and its button works" 
   tab.click("Put it back")
   expect signs(tab) == ["{name}: 9.9 m long, 5,442 kg"]
 }
+
+// Shows each kind of notice at once: added, saved, refused and removed.
+fn show_every_notice(tab: BrowserTab, letters: Str) {
+  (first, second) = ("{letters}A", "{letters}B")
+  keep_as(tab, first)
+  tab.type("Tail bones", "28")
+  keep_as(tab, second)
+  for bones in ["30", "26"] {
+    tab.type("Tail bones", bones)
+    tab.press_in("Save changes to {second}", "enter")
+  }
+
+  tab.press_in("Remove {first}", "enter")
+  expect tab.count(css(".toast")) >= 4
+}
+
+test "every kind of notice fits the screen, with any name" {
+  set_time_limit(120s)
+  letters = each("", "W".repeat(39), "Wo ".repeat(13), "恐".repeat(39), "🦕".repeat(19))
+  tab = open_with(idea("Plate back"))
+  show_every_notice(tab, letters)
+  for (width, height) in [(320, 800), (390, 800), (800, 720), (1280, 720)] {
+    tab.resize(width, height)
+    expect do_notices_fit(tab, width, height)
+  }
+}
+
+test "beside the picture, no notice covers the panel, or the buttons at either end of the page" {
+  set_time_limit(120s)
+  (width, height) = each((800, 600), (844, 390), (1024, 768), (1280, 720), (2560, 1080))
+  tab = open_with(idea("Plate back"))
+  tab.resize(width, height)
+  for bones in 50..56 {
+    tab.type("Tail bones", "{bones}")
+    keep_as(tab, "No. {bones}")
+  }
+
+  tab.type("Tail bones", "26")
+  show_every_notice(tab, "")
+  tab.scroll_by(css("html"), 0.0, -5000.0)
+  expect is_clear_of_notices(tab, css("header button"))
+  for _ in 0..8 {
+    expect is_clear_of_notices(tab, css(".controls"))
+    tab.scroll_by(css("html"), 0.0, 300.0)
+  }
+
+  // Five notices take up most of a phone that's held sideways.
+  if height >= 600 { expect is_clear_of_notices(tab, css(".gallery button")) }
+}
