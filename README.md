@@ -129,6 +129,7 @@ reload.
   on a short screen.
 - All that's under "Fingers and the mouse". That's tried on Chromium's emulated touch screen, and not
   on a real phone.
+- That notices fit the screen, and keep off the sliders' panel.
 - The rest of the labels, the plaque, Undo and the browser's storage.
 - That the hall's buttons work in two tabs, and that reading a save loses no beast that can be read.
 - That the "Put back" buttons come latest first, with the names that their beasts had last.
@@ -217,7 +218,11 @@ reload.
 - The search takes about half a second, in a worker. If the worker can't be loaded, as when the
   network has gone, the page does the search itself and pauses for that long.
 - Beside the picture, a panel of controls that's too tall for the screen scrolls by itself. It stops
-  short of the bottom, so that its buttons can be scrolled clear of a notice.
+  short of the bottom, so that its buttons can be scrolled clear of Stet's warning about full storage.
+- **Where the sliders are beside the picture, the hall's notices never cover their panel.** They go in
+  the top left corner, where they miss the hall's buttons too. On a phone they're at the bottom. A long
+  name wraps, so that a notice's words and buttons fit the screen. If more show at once than the screen
+  can hold, the oldest run off it.
 - The see-saw's list is seven sentences at most, in a fixed order, so it doesn't use data_table.
 - The page uses Stet's look, tabs, toasts, icons, zoomable and undo. The zoom buttons are hidden on
   a phone, where they'd cover the labels, so pinch there.

@@ -119,8 +119,10 @@ test "on a short screen, every control can be brought into sight, clear of a not
   tab.resize(width, height)
   for step in ["Add to my hall", "Parts", "Giant club"] { tab.click(step) }
   tab.scroll_by(css("html"), 0.0, 400.0)
+
+  // The warning about full storage would take the last 64 pixels.
   (panel, notice) = (tab.bounding_box(css(".controls")), tab.bounding_box(css(".toast")))
-  expect is_between(panel, 0.0, notice.y)
+  expect is_between(panel, 0.0, F64(height) - 64.0) and not panel.overlaps(notice)
 
   controls = css(".controls button, .controls input")
   var seen = Set<Int>()

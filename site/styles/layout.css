@@ -49,8 +49,11 @@ h1 { font-size: 1.75rem; }
 .stage .zoomable-buttons { inset: calc(100% + 0.5rem) 0.5rem auto auto; }
 .controls { grid-area: controls; }
 
+/* A beast's name may be one long word. */
+.toast > span { overflow-wrap: anywhere; }
+
 /* Beside the picture, the controls follow the page down to the see-saw. If the screen is too short
-   for them, they scroll inside their panel, which stops short of where a notice would cover it. */
+   for them, they scroll inside their panel, which stops short of the warning about full storage. */
 @media (width >= 50rem) {
   .controls {
     position: sticky;
@@ -61,6 +64,11 @@ h1 { font-size: 1.75rem; }
   }
 
   .cabinet { overflow-y: auto; scroll-padding-block: 0.5rem; }
+
+  /* A notice stays for as long as the pointer rests on it, so these go over the title, away from the
+     panel, the hall's buttons and the header's. */
+  .toasts { --toasts-inset: 0.5rem auto auto max(1rem, 50vw - 47rem); }
+  .museum > header .row { margin-left: auto; }
 }
 
 /* On a phone, the picture stays in sight while the sliders scroll under it. */
