@@ -1,4 +1,5 @@
-import test_tabs { css, open_tab, wait }
+import test_tabs { BrowserTab, css, open_tab, wait }
+import ../helpers { idea, open_with }
 
 with test_tabs
 
@@ -53,4 +54,31 @@ test "pointing at a pair of ribs names its backbone" {
   tab = open_tab("/")
   tab.fire_event(css(".exhibit .skull + .rib-pair + .rib-pair"), "pointerenter")
   expect tab.is_visible("Backbone 11 of 60 is in the back, with rib pair 2.")
+}
+
+// Where each part of the picture is, from the corner of its frame.
+fn layout(tab: BrowserTab) -> List<List<F64>> {
+  wait(1s)
+  frame = tab.bounding_box(css(".stage"))
+  parts = css(".exhibit, .exhibit :is(.bones, .skull, .caption, .visitor)")
+  tab.bounding_boxes(parts).map(box => {
+    [box.x - frame.x, box.y - frame.y, box.width, box.height].map(it => it.round())
+  })
+}
+
+fn printed_layout(tab: BrowserTab) -> List<List<F64>> {
+  tab.set_printing(true)
+  printed = layout(tab)
+  tab.set_printing(false)
+  printed
+}
+
+test "a zoomed picture is printed whole, and is still zoomed afterward" {
+  tab = open_with(idea("Plate back"))
+  (on_screen, on_paper) = (layout(tab), printed_layout(tab))
+  for _ in 0..2 { tab.click("Zoom in") }
+  zoomed = layout(tab)
+  expect zoomed != on_screen
+  expect printed_layout(tab) == on_paper
+  expect layout(tab) == zoomed
 }
