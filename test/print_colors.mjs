@@ -18,7 +18,8 @@ const server = createServer((request, response) => {
   } catch {
     response.writeHead(404).end()
   }
-}).listen(process.env.PORT, "127.0.0.1")
+}).listen(0, "127.0.0.1")
+await once(server, "listening")
 
 // Chromium's sandbox won't start as root.
 const profile = mkdtempSync(join(tmpdir(), "print-colors-"))
@@ -74,7 +75,19 @@ async function colors(media, selector, property = "fill") {
   }, selector, property)
 }
 
-const white = "rgb(255, 255, 255)"
+const white = "rgb(255, 255, 255)", lightGray = "rgb(221, 221, 221)"
+
+async function checkEveryShape(name) {
+  const near = ".bones path:not(.far, .far *, .holes, .grooves)"
+  assert.deepEqual(await colors("print", near), [white], name)
+  assert.deepEqual(await colors("print", ".bones :is(path.far, .far path)"), [lightGray], name)
+
+  const kept = [[".bones path", "stroke"], [".holes, .grooves, .visitor *", "fill"]]
+  for (const [selector, property] of kept) {
+    const onScreen = await colors("screen", selector, property)
+    assert.deepEqual(await colors("print", selector, property), onScreen, name)
+  }
+}
 
 async function check() {
   await click("Ideas")
@@ -82,12 +95,30 @@ async function check() {
     await click(idea)
     assert.deepEqual(await colors("print", ".armor .cast, .tail-tip .cast, .pelvis"), [white], idea)
   }
+
+  await click("Parts")
+  const parts = await inPage(() => {
+    return [...document.querySelectorAll(".choice")].map(it => it.textContent)
+  })
+  assert.equal(parts.length, 14)
+  for (const part of parts) {
+    await click(part)
+    await checkEveryShape(part)
+  }
+
+  // A backbone that was pointed at stays lit on the screen, with its ribs.
+  await inPage(async () => {
+    document.querySelector(".exhibit .rib-pair").dispatchEvent(new PointerEvent("pointerenter"))
+    await new Promise(requestAnimationFrame)
+  })
+  assert.deepEqual(await colors("screen", ".lit .vertebra"), ["rgb(255, 176, 32)"])
+  await checkEveryShape("a lit backbone")
 }
 
 try {
   const { targetId } = await send("Target.createTarget", { url: "about:blank" })
   ;({ sessionId } = await send("Target.attachToTarget", { targetId, flatten: true }))
-  await send("Page.navigate", { url: `http://127.0.0.1:${process.env.PORT}/` })
+  await send("Page.navigate", { url: `http://127.0.0.1:${server.address().port}/` })
   await check()
 } finally {
   await send("Browser.close").catch(() => chromium.kill())

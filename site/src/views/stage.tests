@@ -82,3 +82,17 @@ test "a zoomed picture is printed whole, and is still zoomed afterward" {
   expect printed_layout(tab) == on_paper
   expect layout(tab) == zoomed
 }
+
+test "a printout is the same at every zoom and pan, on any screen" {
+  (width, height) = each((390, 800), (1280, 800))
+  tab = open_with(idea("Tree topper"))
+  tab.resize(width, height)
+  on_paper = printed_layout(tab)
+  var shown = layout(tab)
+  for key in ["+", "right", "+", "down", "+", "left", "-"] {
+    tab.press_in("Exhibit", key)
+    expect layout(tab) != shown
+    shown = layout(tab)
+    expect printed_layout(tab) == on_paper and layout(tab) == shown
+  }
+}
