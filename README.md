@@ -14,6 +14,7 @@ It's written in Stet, whose pages are experimental. It has been tried only in Ch
 
     stet run --watch    # serves the page
     stet test           # runs the tests, some of them in Chromium
+    stet test --scripts # also checks the printout's colors
     stet prove          # proves the claims
 
 ## The rules
@@ -129,6 +130,7 @@ reload.
   on a short screen.
 - All that's under "Fingers and the mouse". That's tried on Chromium's emulated touch screen, and not
   on a real phone.
+- The printout's zoom and colors.
 - That notices fit the screen, and keep off the sliders' panel.
 - The rest of the labels, the plaque, Undo and the browser's storage.
 - That the hall's buttons work in two tabs, and that reading a save loses no beast that can be read.
@@ -223,6 +225,9 @@ reload.
   the top left corner, where they miss the hall's buttons too. On a phone they're at the bottom. A long
   name wraps, so that a notice's words and buttons fit the screen. If more show at once than the screen
   can hold, the oldest run off it.
+- **A printout shows the whole picture at any zoom,** and leaves the screen's zoom alone. Every bone,
+  tooth, horn, piece of armor and tail tip prints white, or light gray on the far side, even a backbone
+  that's lit. Outlines, eye holes and the visitor keep their colors.
 - The see-saw's list is seven sentences at most, in a fixed order, so it doesn't use data_table.
 - The page uses Stet's look, tabs, toasts, icons, zoomable and undo. The zoom buttons are hidden on
   a phone, where they'd cover the labels, so pinch there.

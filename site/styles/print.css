@@ -23,5 +23,15 @@
   .see-saw { padding-block: 0.5rem; font-size: 0.75rem; }
   .see-saw ul { gap: 0.1rem; }
 
+  /* The whole picture is printed, whatever the zoom, which is set on the element itself. */
+  .stage .zoomable-picture {
+    scale: none !important;
+    translate: none !important;
+    transition: none !important;
+  }
+
+  /* Every part takes the plain color of its side, whatever shade it has on the screen. */
+  .bones :not(.far, .holes, .grooves) { fill: inherit; --far-bone: inherit; }
+
   .balance circle { fill: white; }
 }
