@@ -8,6 +8,22 @@ pub fn idea(label: Str) -> Design {
   examples.all.first_where(it => it.label == label)?.design else panic("there's no such idea")
 }
 
+// It squats so low that its hind toes reach past its front ones.
+pub const squatter = Design {
+  skull: :horned,
+  skull_length: 180,
+  neck_bones: 4,
+  neck_bone_length: 8,
+  back_bones: 9,
+  back_bone_length: 10,
+  hip_bones: 3,
+  rib_length: 40,
+  tail_bones: 60,
+  tail_bone_length: 6,
+  hind_leg_length: 400,
+  front_leg_length: 50,
+}
+
 // Opens the page as a child would find it who had left this beast on the bench. That goes by an
 // earlier version's save, since a test can't write to :unsent before the page has loaded.
 pub fn open_with(design: Design) -> BrowserTab {

@@ -1,5 +1,5 @@
 import test_tabs { BoundingBox, BrowserTab, css, open_tab, wait }
-import ../helpers { idea, open_with, skeleton_size, stretch_the_neck }
+import ../helpers { idea, open_with, skeleton_size, squatter, stretch_the_neck }
 import ../rules/design { Design }
 
 with test_tabs
@@ -95,6 +95,24 @@ test "on four legs, a point on the front of the hind feet is labeled so, and exp
   expect tab.has_text(css(".reason"), needs_the_middle)
   expect tab.texts(css(".load b, .least-share"))
     == ["129 kg", "417 kg", "Its hind legs are still built for half its weight."]
+}
+
+test "hind feet that reach past the front ones carry a beast that balances there" {
+  tab = open_with(squatter)
+  expect tab.is_visible("Stands on four legs") and tab.count(css(".post")) == 0
+  expect tab.texts(css(".load, .least-share")) == [
+    "Hind legs carry 2,855 kg",
+    "Front legs carry nothing",
+    "Its front legs are still built for a quarter of its weight.",
+  ]
+  expect ["Balance point", "Thigh bone", "Arm bone"].map(title => detail(tab, title))
+    == ["front of the hind feet", "12.6 cm thick", "6.3 cm thick"]
+}
+
+test "a beast that balances past all its feet still has its weight on the front ones" {
+  tab = open_with(Design { neck_bones: 20, neck_bone_length: 60 })
+  expect detail(tab, "Balance point") == "past the feet" and tab.count(css(".post")) == 1
+  expect tab.texts(css(".load")) == ["Hind legs carry nothing", "Front legs carry 8,747 kg"]
 }
 
 test "those long labels keep clear of their neighbors and the picture's edges, on any screen" {
