@@ -52,14 +52,14 @@ spec fn has_slices(lumps: [Lump], spine: [Backbone]) -> Bool {
 pub fn weigh(design: Design, pose: Pose, spine: [Backbone]) -> List<Lump> {
   proved require is_spine_of(design, spine)
   claim never panics except [absurd_measure]
-  claim result.size <= most_lumps and weight_of(result) > 0
+  claim result.size <= most_lumps and weight_of(result) >= spine.size
   claim any piece in result { piece.part == :neck and piece.grams > 0 }
   claim any piece in result { piece.part == :trunk and piece.grams > 0 }
   claim any piece in result { piece.part == :tail and piece.grams > 0 }
 
   var lumps = List<Lump>()
   for i, bone in spine {
-    invariant lumps.size == i and has_slices(lumps, spine[..i])
+    invariant lumps.size == i and has_slices(lumps, spine[..i]) and weight_of(lumps) >= i
 
     lumps.push(slice(design, bone, i))
   }
@@ -69,7 +69,7 @@ pub fn weigh(design: Design, pose: Pose, spine: [Backbone]) -> List<Lump> {
   tip = fittings.tail_tip(design, spine)
   lumps.push(fitted(:tail_tip, tip, design.tail_tip.heft, tip.offset(-0.3, 0.0)))
   for piece in fittings.armor(design, spine) {
-    invariant has_slices(lumps, spine)
+    invariant has_slices(lumps, spine) and weight_of(lumps) >= spine.size
 
     lumps.push(fitted(:armor, piece, design.armor.heft, piece.offset(0.0, 0.5)))
   }

@@ -95,6 +95,12 @@ pub type Mount {
   // The legs carry every gram, and arms that are in the air carry none.
   claim @hind_legs.load + @front_legs.load == @grams
   claim if @stance is :two_legs { @front_legs.load == 0 }
+  // A pair of legs is never idle while the beast balances on its feet. Where the two footprints
+  // overlap, those are the hind ones.
+  claim if @hind_feet.heel() <= @balance <= @hind_feet.toe() { @hind_legs.load > 0 }
+  claim if @stance is :four_legs(fours) and @balance > @hind_feet.toe() {
+    @balance < fours.front_feet.heel() or @front_legs.load > 0
+  }
   // Four legs share the weight by the law of the lever, to the gram. If the balance point isn't
   // between the two pairs, the nearer one takes it all.
   claim if @stance is :four_legs(fours) {

@@ -110,6 +110,13 @@ pub fn balance_place(mount: Mount) -> Str {
   claim (result == "back of the hind feet")
     == (is_on_four and -mount.hind_feet.behind <= past_middle <= 0)
 
+  // Feet that the label puts the balance point on always carry some weight.
+  claim if result is "over the hind feet" | "front of the hind feet" | "back of the hind feet" {
+    mount.hind_legs.load > 0
+  }
+
+  claim if result == "over the front feet" { mount.front_legs.load > 0 }
+
   // The label and the post never disagree about whether the beast would tip.
   claim (result == "behind the feet" or result == "past the feet")
     == (mount.stance is :four_legs(fours) and fours.prop is not none)

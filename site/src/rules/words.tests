@@ -1,3 +1,4 @@
+import ../helpers { squatter }
 import ./design { Design }
 import ./stance { mount }
 
@@ -90,5 +91,24 @@ test "the plaque asks for the middle of the hind feet just when four legs have t
     is_on_them = beast.hind_feet.heel() <= beast.balance <= beast.hind_feet.toe()
     expect reason(beast).contains("Two legs need it over the middle of the hind feet.")
       == (is_on_them and beast.stance is :four_legs(_))
+  }
+}
+
+// A kilogram is enough to show on the plaque, however it's rounded.
+test "feet that the label names carry at least a kilogram, on beasts that squat" (design: Design) {
+  set_time_limit(2m)
+  for tail_bones in 6..=60 by 9 {
+    beast = mount(Design {
+      ..squatter,
+      skull: design.skull,
+      skull_length: design.skull_length,
+      neck_bones: design.neck_bones,
+      hind_leg_length: design.hind_leg_length,
+      tail_bones,
+    })
+
+    place = balance_place(beast)
+    if place.ends_with("hind feet") { expect beast.hind_legs.load >= 1000 }
+    if place.ends_with("front feet") { expect beast.front_legs.load >= 1000 }
   }
 }
