@@ -39,7 +39,10 @@ that a button acts on the right beast, and that the browser keeps the hall, are 
   on that footprint is at the "front of the hind feet" if it's ahead of the middle, and else at the
   "back of the hind feet".
 - The legs' loads add up to the whole weight. Arms in the air carry none, and four legs share it by
-  the law of the lever.
+  the law of the lever, with one exception. **If the balance point is on the hind footprint, and at or
+  ahead of the middle of the front feet, the hind legs carry the whole weight.**
+- **A pair of legs carries some weight whenever the label puts the balance point on its feet.** That
+  it's enough to show in the plaque's kilograms is only tested.
 - **Every leg on the floor is thick enough for both its load and its least share,** and no thicker
   than those or its length call for. The hind pair's share is half of the beast's weight, and the
   front pair's a quarter, rounded down to the gram, with or without a post. Arms in the air have none.

@@ -68,6 +68,9 @@ pub fn front_share(
     result * (front - hind) <= grams * (balance - hind) < (result + 1) * (front - hind)
   }
 
+  // Rounding down leaves them something, once the point is a fifth of the way to them.
+  claim if grams >= 5 and hind < balance and front - hind <= 5 * (balance - hind) { result > 0 }
+
   if balance <= hind { return 0 }
   if balance >= front { return grams }
   grams * (balance - hind) / (front - hind)

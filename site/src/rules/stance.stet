@@ -102,10 +102,12 @@ pub type Mount {
     @balance < fours.front_feet.heel() or @front_legs.load > 0
   }
   // Four legs share the weight by the law of the lever, to the gram. If the balance point isn't
-  // between the two pairs, the nearer one takes it all.
+  // between the two pairs, the nearer one takes it all. Hind toes can reach past the middle of the
+  // front feet, and if the point is on them there, they take it all.
   claim if @stance is :four_legs(fours) {
     (arm, span) = (@balance - @hind_feet.middle, fours.front_feet.middle - @hind_feet.middle)
-    if arm <= 0 {
+    is_on_hind_feet = @hind_feet.heel() <= @balance <= @hind_feet.toe()
+    if arm <= 0 or (is_on_hind_feet and arm >= span) {
       @front_legs.load == 0
     } else if arm >= span {
       @hind_legs.load == 0
@@ -300,8 +302,10 @@ fn on_four_legs(design: Design, upright_pose: Pose, gap: Int) -> Mount {
   lumps = lumps_of(design, pose)
   grams = weight_of(lumps)
   balance = balance_of(lumps)
+  prove balances_at(design, pose, balance)
   hind_feet = hind_feet_for(design, pose, max(min(balance, 0), rearmost_step(design, pose)))
   front_feet = front_feet_for(design, pose)
+  prove grams >= 5 and front_feet.behind <= 4 * hind_feet.ahead
   prop = if balance < hind_feet.heel() {
     some(min(balance, balance_of_end(lumps, :tail, :tail_tip)))
   } else if balance > front_feet.toe() and balance > hind_feet.toe() {
@@ -310,7 +314,12 @@ fn on_four_legs(design: Design, upright_pose: Pose, gap: Int) -> Mount {
     none
   }
 
-  front_load = front_share(grams, balance, hind_feet.middle, front_feet.middle)
+  front_load = if front_feet.middle <= balance <= hind_feet.toe() {
+    0
+  } else {
+    front_share(grams, balance, hind_feet.middle, front_feet.middle)
+  }
+
   Mount {
     design,
     pose,
