@@ -132,7 +132,7 @@ reload.
 - That the sliders follow the page to the see-saw, and that every control under Parts can be reached
   on a short screen.
 - All that's under "Fingers and the mouse". That's tried on Chromium's emulated touch screen, and not
-  on a real phone.
+  on a real phone. A real glide, and a double-click slower than half a second, were only tried by hand.
 - The printout's zoom and colors.
 - That notices fit the screen, and keep off the sliders' panel.
 - The rest of the labels, the plaque, Undo and the browser's storage.
@@ -225,9 +225,9 @@ reload.
 - Beside the picture, a panel of controls that's too tall for the screen scrolls by itself. It stops
   short of the bottom, so that its buttons can be scrolled clear of Stet's warning about full storage.
 - **Where the sliders are beside the picture, the hall's notices never cover their panel.** They go in
-  the top left corner, where they miss the hall's buttons too. On a phone they're at the bottom. A long
-  name wraps, so that a notice's words and buttons fit the screen. If more show at once than the screen
-  can hold, the oldest run off it.
+  the top left corner, away from the hall's buttons at the foot of the page. On a phone they're at the
+  bottom. A long name wraps, so that a notice's words and buttons fit the screen. If more show at once
+  than the screen can hold, the oldest run off it.
 - **A printout shows the whole picture at any zoom,** and leaves the screen's zoom alone. Every bone,
   tooth, horn, piece of armor and tail tip prints white, or light gray on the far side, even a backbone
   that's lit. Outlines, eye holes and the visitor keep their colors.

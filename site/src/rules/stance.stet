@@ -305,6 +305,8 @@ fn on_four_legs(design: Design, upright_pose: Pose, gap: Int) -> Mount {
   prove balances_at(design, pose, balance)
   hind_feet = hind_feet_for(design, pose, max(min(balance, 0), rearmost_step(design, pose)))
   front_feet = front_feet_for(design, pose)
+
+  // So a point that's past the hind toes, and on the front feet, is a fifth of the way to those.
   prove grams >= 5 and front_feet.behind <= 4 * hind_feet.ahead
   prop = if balance < hind_feet.heel() {
     some(min(balance, balance_of_end(lumps, :tail, :tail_tip)))
