@@ -1,5 +1,5 @@
-import test_tabs { BrowserTab, css, open_blank_tab, open_tab, wait }
-import ./helpers { crash_and_reopen, keep_as, names, stretch_the_neck }
+import test_tabs { BrowserTab, css, open_blank_tab, open_tab, role, wait }
+import ./helpers { crash_and_reopen, idea, keep_as, names, open_with, stretch_the_neck }
 
 with test_tabs
 
@@ -32,6 +32,17 @@ test "a beast with no name goes by its species, and isn't added twice" {
   expect names(tab) == ["Megavenator bipes"] and tab.is_disabled("In my hall")
   keep_as(tab, " Rex ")
   expect names(tab) == ["Rex"]
+}
+
+test "a beast that's in the hall can be renamed, and that empties the name box" {
+  tab = open_with(idea("Plate back"))
+  keep_as(tab, "Ada")
+  expect tab.is_disabled("In my hall")
+  tab.type("Name your beast", "Zed")
+  tab.click("Rename it")
+  expect names(tab) == ["Zed"] and tab.texts(css(".sign p")) == ["9.6 m long, 5,388 kg"]
+  expect tab.texts(css(".plaque h2")) == ["Zed the Placosaurus spinicauda"]
+  expect tab.value("Name your beast") == ""
 }
 
 test "a removed beast can be put back in its place" {
@@ -100,6 +111,18 @@ test "one beast that can't be read doesn't empty the hall, and its save is kept"
   keep_as(tab, "Newcomer")
   tab.reload()
   expect names(tab) == ["Newcomer", "Chomper"] and tab.stored(:unsent, "hall.replaced") == damaged
+}
+
+test "a save that isn't JSON is passed over without a notice, and its text is kept" {
+  tab = open_with_two_beasts()
+  tab.store(:unsent, "hall", "not json")
+  tab.reload()
+  wait(1s)
+  expect tab.has_text(css(".gallery"), "Your hall is empty.")
+  expect tab.count(css(".toast")) == 0 and tab.count(role(:alert)) == 0
+  keep_as(tab, "Ada")
+  tab.reload()
+  expect names(tab) == ["Ada"] and tab.stored(:unsent, "hall.unread") == "not json"
 }
 
 test "beasts that were just added outlast a killed browser" {

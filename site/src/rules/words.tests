@@ -1,4 +1,4 @@
-import ../helpers { squatter }
+import ../helpers { idea, squatter }
 import ./design { Design }
 import ./stance { mount }
 
@@ -13,6 +13,21 @@ test "a name describes its beast" {
     == Species { name: "Placoceratops claviger", meaning: "plated horn-face that carries a club" }
   expect species(mount(Design { neck_bones: 20, neck_bone_length: 50 })).name
     == "Dolichovenator quadrupes"
+}
+
+fn name_of(design: Design) -> Text { species(mount(design)).name }
+
+test "a name goes by the armor, the skull, the tail's tip and the stance" {
+  expect ["Living tank", "River fisher", "Trumpeter", "Little runner"].map(it => name_of(idea(it)))
+    == ["Nodotholus claviger", "Acanthosuchus bipes", "Megalophus quadrupes", "Microsuchus bipes"]
+}
+
+test "a bare beast is strange if it's neither little nor great, and long from a 4 m neck up" {
+  big_headed = Design { ..idea("Little runner"), skull_length: 180 }
+  expect kilograms(mount(big_headed).grams) == "621 kg"
+  expect name_of(big_headed) == "Xenosuchus quadrupes"
+  expect name_of(Design { neck_bones: 10, neck_bone_length: 39 }) == "Megavenator quadrupes"
+  expect name_of(Design { neck_bones: 10, neck_bone_length: 40 }) == "Dolichovenator quadrupes"
 }
 
 test "the reason names the end that's too heavy" {

@@ -66,6 +66,33 @@ test "a plumb line that falls on the front footprint is labeled so, and needs no
   expect detail(tab, "Balance point") == "over the front feet" and tab.count(css(".post")) == 0
 }
 
+fn open_stretched(neck_bones: Int, neck_bone_length: Int, tail_bones: Int) -> BrowserTab {
+  tab = open_tab("/")
+  tab.type("Neck bones", "{neck_bones}")
+  tab.type("Length of each neck bone", "{neck_bone_length}")
+  tab.type("Tail bones", "{tail_bones}")
+  tab
+}
+
+test "a point on the front heels is over the front feet, and one a millimeter short isn't" {
+  short = open_stretched(17, 46, 30)
+  expect detail(short, "Balance point") == "between the feet"
+  expect short.texts(css(".load b")) == ["508 kg", "7,264 kg"]
+  on_them = open_stretched(18, 46, 34)
+  expect detail(on_them, "Balance point") == "over the front feet"
+  expect on_them.texts(css(".load b")) == ["519 kg", "7,500 kg"]
+}
+
+test "a point on the front toes needs no post, and one a millimeter beyond them does" {
+  on_them = open_stretched(17, 59, 36)
+  expect detail(on_them, "Balance point") == "over the front feet"
+  expect on_them.count(css(".post")) == 0 and not on_them.has_text(css(".reason"), "post")
+  expect on_them.texts(css(".load"))[1] == "Front legs carry 8,440 kg"
+  beyond = open_stretched(18, 52, 30)
+  expect detail(beyond, "Balance point") == "past the feet" and beyond.count(css(".post")) == 1
+  expect beyond.has_text(css(".reason"), "It would still tip forward, so a red post props it up.")
+}
+
 const needs_the_middle = "Two legs need it over the middle of the hind feet."
 
 const on_its_heels = Design { ..idea("Plate back"), back_bones: 13, tail_bones: 60 }

@@ -64,6 +64,40 @@ test "a finger's drag or tap sets a slider, as one step of Undo" {
   expect tab.value("Tail bones") == "26"
 }
 
+test "a finger's drag takes hold between 18 and 25 pixels, before it lifts" {
+  tab = open_phone()
+  tab.finger_down("Tail bones", 124.0, 15.0)
+  tab.finger_move("Tail bones", 124.0 + 18.0, 15.0)
+  expect tab.texts(css(".slider b"))[2] == "26"
+  tab.finger_move("Tail bones", 124.0 + 25.0, 15.0)
+  expect tab.texts(css(".slider b"))[2] == "30"
+  tab.finger_up()
+  tab.click("Undo")
+  expect tab.value("Tail bones") == "26"
+}
+
+test "a tap, a mouse's drag and a key all work on one slider, each as one step of Undo" {
+  tab = open_phone()
+  touch(tab, "Tail bones", 0.01)
+  tab.finger_up()
+  expect tab.value("Tail bones") == "6"
+
+  wait(1s)
+  width = tab.bounding_box("Tail bones").width
+  tab.point_at("Tail bones", 0.02 * width, 15.0)
+  tab.pointer_down()
+  for x in [0.5, 1.0] { tab.point_at("Tail bones", x * width, 15.0) }
+  expect tab.texts(css(".slider b"))[2] == "60"
+  tab.pointer_up()
+  tab.press("left")
+  expect tab.value("Tail bones") == "59"
+
+  for setting in ["60", "6", "26"] {
+    tab.click("Undo")
+    expect tab.value("Tail bones") == setting
+  }
+}
+
 table drawer_of(dial: Dial) -> Str {
   :skull_length => "Parts"
   :back_bones or :hip_bones or :back_bone_length or :rib_length => "Body"

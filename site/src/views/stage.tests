@@ -1,4 +1,4 @@
-import test_tabs { BrowserTab, css, open_tab, wait }
+import test_tabs { BrowserTab, css, open_blank_tab, open_tab, wait }
 import ../helpers { idea, open_with }
 
 with test_tabs
@@ -43,11 +43,27 @@ test "taking bones away ends a count" {
   expect tab.count(css(".number-tag, .lit")) == 0 and tab.is_visible("Count backbones")
 }
 
-test "pointing at a backbone names it" {
+const first_tail_bone = css(".exhibit .in-hips + .in-tail")
+
+test "pointing at a backbone names it, until the pointer leaves the picture" {
   tab = open_tab("/")
   expect tab.texts(css(".bone-name")) == ["Point at a backbone to see its number."]
-  tab.hover(css(".exhibit .in-hips + .in-tail"))
+  tab.hover(first_tail_bone)
   expect tab.is_visible("Backbone 27 of 60 is in the tail.")
+  expect tab.count(css(".lit")) == 1 and tab.texts(css(".number-tag")) == ["27"]
+  tab.hover(css("h1"))
+  expect tab.texts(css(".bone-name")) == ["Point at a backbone to see its number."]
+  expect tab.count(css(".number-tag, .lit")) == 0
+}
+
+test "a backbone that's tapped keeps its tag and its name" {
+  tab = open_blank_tab()
+  tab.add_touch_screen()
+  tab.visit("/")
+  tab.tap(first_tail_bone)
+  wait(2s)
+  expect tab.texts(css(".bone-name")) == ["Backbone 27 of 60 is in the tail."]
+  expect tab.texts(css(".number-tag")) == ["27"]
 }
 
 test "pointing at a pair of ribs names its backbone" {
