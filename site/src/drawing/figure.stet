@@ -85,7 +85,7 @@ pub fn Figure.posed(mount: Mount, moment: Posture) -> Figure {
   claim result.design == mount.design
   claim has_bones_of(result.hind, mount.hind_legs, mount.design.hind_leg_length)
   claim has_bones_of(result.front, mount.front_legs, mount.design.front_leg_length)
-  claim if mount.stance is :four_legs(fours) and fours.prop is some(x) {
+  claim if mount.stance is :four_legs(fours) and fours.post is some(x) {
     identical(result.post, some(from_mm(x)))
   } else {
     result.post is none
@@ -108,7 +108,7 @@ pub fn Figure.posed(mount: Mount, moment: Posture) -> Figure {
     hind: hind_legs(mount, pose, posture.step),
     front: front_legs(mount, shoulder, posture.arms_down),
     balance: Point(from_mm(balance_of(lumps)), from_mm(balance_height_of(lumps))),
-    post: if mount.stance is :four_legs(fours) { fours.prop.map(from_mm) } else { none },
+    post: if mount.stance is :four_legs(fours) { fours.post.map(from_mm) } else { none },
   }
 }
 

@@ -48,7 +48,7 @@ fn expect_a_sound_figure(design: Design) {
     expect figure.front.near.ball.x < from_mm(fours.front_feet.middle) < figure.front.far.ball.x
     expect fours.front_feet.middle > beast.hind_feet.middle
     expect fours.front_feet.heel() > beast.hind_feet.heel()
-    if fours.prop is some(x) {
+    if fours.post is some(x) {
       expect figure.post_top() is some(top)
         and top.x == from_mm(x)
         and is_in_the_core_of_a_bone(figure, top)

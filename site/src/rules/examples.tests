@@ -4,7 +4,7 @@ test "the examples stand as the real dinosaurs that they resemble did, and need 
   bipeds = all.filter(it => mount(it.design).stance is :two_legs)
   expect bipeds.map(it => it.label) == ["Big hunter", "River fisher", "Little runner"]
   for example in all {
-    if mount(example.design).stance is :four_legs(fours) { expect fours.prop is none }
+    if mount(example.design).stance is :four_legs(fours) { expect fours.post is none }
   }
 }
 

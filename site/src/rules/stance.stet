@@ -17,9 +17,9 @@ pub fn Footing.heel(self) -> Int { @middle - @behind }
 pub fn Footing.toe(self) -> Int { @middle + @ahead }
 
 // `miss` is how far out of the hind feet's reach the balance point stayed, in the best two-legged
-// pose. It's negative if it stayed behind them. `prop` is where the museum has to add a steel post,
+// pose. It's negative if it stayed behind them. `post` is where the museum has to add a steel post,
 // if even four feet can't stop the beast from tipping.
-pub data AllFours { front_feet: Footing, miss: Int, prop: Int? }
+pub data AllFours { front_feet: Footing, miss: Int, post: Int? }
 
 pub type Stance = two_legs | four_legs(AllFours)
 
@@ -79,12 +79,12 @@ pub type Mount {
   }
   // It doesn't topple from four: there's a foot or a post on each side of the balance point.
   claim if @stance is :four_legs(fours) {
-    (@hind_feet.heel() <= @balance or (fours.prop is some(behind) and behind <= @balance))
+    (@hind_feet.heel() <= @balance or (fours.post is some(behind) and behind <= @balance))
       and (@balance <= max(@hind_feet.toe(), fours.front_feet.toe())
-        or (fours.prop is some(ahead) and @balance <= ahead))
+        or (fours.post is some(ahead) and @balance <= ahead))
   }
   // A beast that its own feet can hold up gets no post.
-  claim if @stance is :four_legs(fours) and fours.prop is not none {
+  claim if @stance is :four_legs(fours) and fours.post is not none {
     @balance < @hind_feet.heel() or @balance > max(@hind_feet.toe(), fours.front_feet.toe())
   }
   // The hind feet are within a step of the hips, and any front feet are under the shoulders.
@@ -177,8 +177,8 @@ pub fn mount(design: Design) -> Mount {
   }
 
   pose = best_two_legged_pose(design)
-  gap = miss(design, pose)
-  if gap == 0 { on_two_legs(design, pose) } else { on_four_legs(design, pose, gap) }
+  miss = miss_in(design, pose)
+  if miss == 0 { on_two_legs(design, pose) } else { on_four_legs(design, pose, miss) }
 }
 
 pub fn lumps_of(design: Design, pose: Pose) -> List<Lump> {
@@ -211,7 +211,7 @@ fn hind_feet_for(design: Design, pose: Pose, balance: Int) -> Footing {
   }
 }
 
-fn miss(design: Design, pose: Pose) -> Int {
+fn miss_in(design: Design, pose: Pose) -> Int {
   balance = balance_in(design, pose)
   balance - step_toward(design, balance)
 }
@@ -239,26 +239,27 @@ fn leaning(design: Design, lean: Int) -> Pose {
 }
 
 // The gentlest lean that balances, or else the one that comes closest.
-pub fn best_two_legged_pose(design: Design) -> Pose {
+fn best_two_legged_pose(design: Design) -> Pose {
   claim any lean in -most_lean..=most_lean { identical(result, leaning(design, lean)) }
   claim every lean in -most_lean..=most_lean {
-    miss(design, result).abs() <= miss(design, leaning(design, lean)).abs()
+    miss_in(design, result).abs() <= miss_in(design, leaning(design, lean)).abs()
   }
 
-  claim if miss(design, leaning(design, 0)) == 0 { identical(result, leaning(design, 0)) }
+  claim if miss_in(design, leaning(design, 0)) == 0 { identical(result, leaning(design, 0)) }
 
-  var best = 0, least = miss(design, leaning(design, 0)).abs()
+  var best = 0, least = miss_in(design, leaning(design, 0)).abs()
   for lean in -most_lean..=most_lean {
-    invariant -most_lean <= best <= most_lean and least == miss(design, leaning(design, best)).abs()
-    invariant if miss(design, leaning(design, 0)) == 0 { best == 0 }
+    invariant -most_lean <= best <= most_lean
+      and least == miss_in(design, leaning(design, best)).abs()
+    invariant if miss_in(design, leaning(design, 0)) == 0 { best == 0 }
     invariant every tried in -most_lean..lean {
-      least <= miss(design, leaning(design, tried)).abs()
+      least <= miss_in(design, leaning(design, tried)).abs()
     }
 
-    gap = miss(design, leaning(design, lean)).abs()
-    if gap < least or (gap == least and lean.abs() < best.abs()) {
+    miss = miss_in(design, leaning(design, lean)).abs()
+    if miss < least or (miss == least and lean.abs() < best.abs()) {
       best = lean
-      least = gap
+      least = miss
     }
   }
 
@@ -267,7 +268,7 @@ pub fn best_two_legged_pose(design: Design) -> Pose {
 
 // The back tilts until both pairs of legs are nearly straight. If it can't tilt far enough, the
 // longer pair bends.
-pub fn four_legged_pose(design: Design) -> Pose {
+fn four_legged_pose(design: Design) -> Pose {
   hind = 0.95 * F64(design.hind_leg_length)
   front = 0.95 * F64(design.front_leg_length)
   shoulder = shoulder_socket(design, Pose {}, lay_out(design, Pose {}))
@@ -277,7 +278,7 @@ pub fn four_legged_pose(design: Design) -> Pose {
 }
 
 fn on_two_legs(design: Design, pose: Pose) -> Mount {
-  proved require miss(design, pose) == 0
+  proved require miss_in(design, pose) == 0
 
   grams = weight_of(lumps_of(design, pose))
   balance = balance_in(design, pose)
@@ -295,8 +296,8 @@ fn on_two_legs(design: Design, pose: Pose) -> Mount {
 }
 
 // A post only steadies the mount, so the legs still carry the whole weight.
-fn on_four_legs(design: Design, upright_pose: Pose, gap: Int) -> Mount {
-  proved require 0 < gap.abs() <= 1_000_000 and gap == miss(design, upright_pose)
+fn on_four_legs(design: Design, upright_pose: Pose, miss: Int) -> Mount {
+  proved require 0 < miss.abs() <= 1_000_000 and miss == miss_in(design, upright_pose)
 
   pose = four_legged_pose(design)
   lumps = lumps_of(design, pose)
@@ -308,7 +309,7 @@ fn on_four_legs(design: Design, upright_pose: Pose, gap: Int) -> Mount {
 
   // So a point that's past the hind toes, and on the front feet, is a fifth of the way to those.
   prove grams >= 5 and front_feet.behind <= 4 * hind_feet.ahead
-  prop = if balance < hind_feet.heel() {
+  post = if balance < hind_feet.heel() {
     some(min(balance, balance_of_end(lumps, :tail, :tail_tip)))
   } else if balance > front_feet.toe() and balance > hind_feet.toe() {
     some(max(balance, balance_of_end(lumps, :neck, :skull)))
@@ -326,7 +327,7 @@ fn on_four_legs(design: Design, upright_pose: Pose, gap: Int) -> Mount {
     design,
     pose,
     upright_pose,
-    stance: :four_legs(AllFours { front_feet, miss: gap, prop }),
+    stance: :four_legs(AllFours { front_feet, miss, post }),
     grams,
     balance,
     hind_feet,

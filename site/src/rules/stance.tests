@@ -2,7 +2,7 @@ const long_neck = Design { neck_bones: 14, neck_bone_length: 40 }
 
 test "a long neck brings a beast down on all fours, and a long tail lifts it again" {
   expect mount(Design {}).stance is :two_legs
-  expect mount(long_neck).stance is :four_legs(fours) and fours.miss > 0 and fours.prop is none
+  expect mount(long_neck).stance is :four_legs(fours) and fours.miss > 0 and fours.post is none
   expect mount(Design { ..long_neck, tail_bones: 50 }).stance is :two_legs
 }
 
@@ -55,30 +55,30 @@ fn thigh_and_arm(beast: Mount) -> (Int, Int) {
 
 test "a very long neck leaves the hind legs built for half the weight, with a post or without" {
   propped = mount(Design { neck_bones: 20, neck_bone_length: 60 })
-  expect propped.stance is :four_legs(fours) and fours.prop is not none
+  expect propped.stance is :four_legs(fours) and fours.post is not none
   expect propped.hind_legs.load == 0 and thigh_and_arm(propped) == (156, 221)
 
   unaided = mount(Design { neck_bones: 14, neck_bone_length: 60 })
-  expect unaided.stance is :four_legs(fours) and fours.prop is none
+  expect unaided.stance is :four_legs(fours) and fours.post is none
   expect thigh_and_arm(unaided) == (150, 206)
 }
 
 test "a very long tail leaves the front legs built for a quarter of the weight" {
   beast = mount(Design { tail_bones: 60, tail_bone_length: 30 })
-  expect beast.stance is :four_legs(fours) and fours.prop is not none
+  expect beast.stance is :four_legs(fours) and fours.post is not none
   expect beast.front_legs.load == 0 and thigh_and_arm(beast) == (228, 114)
 }
 
 test "a beast that would tip over its front feet gets a post under its neck" {
   beast = mount(Design { neck_bones: 20, neck_bone_length: 60, tail_bones: 6 })
-  expect beast.stance is :four_legs(fours) and fours.prop is some(x) and x > beast.balance
+  expect beast.stance is :four_legs(fours) and fours.post is some(x) and x > beast.balance
 }
 
 test "a beast that would tip backward gets a post under its tail" {
   beast = mount(Design { tail_bones: 60, tail_bone_length: 30, tail_tip: :mace })
   expect beast.stance is :four_legs(fours)
     and fours.miss < 0
-    and fours.prop is some(x)
+    and fours.post is some(x)
     and x < beast.balance
 }
 
@@ -121,5 +121,5 @@ test "hind toes that reach past the front ones hold a beast up without a post" {
 
   :four_legs(fours) = beast.stance else panic("it should be on all fours")
   expect fours.front_feet.toe() < beast.balance <= beast.hind_feet.toe()
-  expect fours.prop is none
+  expect fours.post is none
 }

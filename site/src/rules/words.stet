@@ -119,7 +119,7 @@ pub fn balance_place(mount: Mount) -> Str {
 
   // The label and the post never disagree about whether the beast would tip.
   claim (result == "behind the feet" or result == "past the feet")
-    == (mount.stance is :four_legs(fours) and fours.prop is not none)
+    == (mount.stance is :four_legs(fours) and fours.post is not none)
 
   :four_legs(fours) = mount.stance else return "over the hind feet"
   if mount.balance < mount.hind_feet.heel() { return "behind the feet" }
@@ -132,7 +132,7 @@ pub fn balance_place(mount: Mount) -> Str {
 // Says why it stands as it does.
 pub fn reason(mount: Mount) -> Text {
   :four_legs(fours) = mount.stance else return reason_for_two_legs(mount)
-  gap = "{fours.miss.abs().ceil_div(10)} cm"
+  miss = "{fours.miss.abs().ceil_div(10)} cm"
   hint = if mount.hind_feet.heel() <= mount.balance <= mount.hind_feet.toe() {
     " Two legs need it over the middle of the hind feet."
   } else {
@@ -140,12 +140,12 @@ pub fn reason(mount: Mount) -> Text {
   }
 
   why = if fours.miss > 0 {
-    "Even rearing up, its balance point is {gap} too far forward for two legs.{hint}"
+    "Even rearing up, its balance point is {miss} too far forward for two legs.{hint}"
   } else {
-    "Its balance point is {gap} too far back for two legs.{hint}"
+    "Its balance point is {miss} too far back for two legs.{hint}"
   }
 
-  post = fours.prop else return why
+  post = fours.post else return why
   side = if post < mount.hind_feet.heel() { "backward" } else { "forward" }
   "{why} It would still tip {side}, so a red post props it up."
 }
