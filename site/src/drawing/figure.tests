@@ -1,7 +1,8 @@
 import ../helpers { is_inside }
 import ../rules/design { Dial }
+import ../rules/feet { Footing }
 import ../rules/parts { Armor, Skull, TailTip }
-import ../rules/stance { Footing, lumps_of, mount }
+import ../rules/stance { lumps_of, mount }
 import ./silhouette
 
 fn is_on_the_floor(leg: DrawnLeg) -> Bool {

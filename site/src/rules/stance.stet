@@ -3,18 +3,10 @@ import ./balance {
   Lump, Part, balance_of, can_carry, front_share, most_lumps, thickness_for, tipping, weight_of,
 }
 import ./design { Design }
+import ./feet { Footing, Spot, spot_of }
 import ./flesh
 import ./point { Millimeters, absurd_measure, to_mm }
 import ./spine { Pose, lay_out, shoulder_socket }
-
-// The stretch of floor that a pair of feet stands on, in millimeters ahead of the hips. Their load
-// rests at `middle`. It runs back from there to the ball of one foot, and on to the other's claws.
-// Those lengths have to match the feet in drawing/figure.stet, whose tests compare them.
-pub data Footing { middle: Millimeters, behind: Size, ahead: Size }
-
-pub fn Footing.heel(self) -> Int { @middle - @behind }
-
-pub fn Footing.toe(self) -> Int { @middle + @ahead }
 
 // `miss` is how far out of the hind feet's reach the balance point stayed, in the best two-legged
 // pose. It's negative if it stayed behind them. `post` is where the museum has to add a steel post,
@@ -309,12 +301,10 @@ fn on_four_legs(design: Design, upright_pose: Pose, miss: Int) -> Mount {
 
   // So a point that's past the hind toes, and on the front feet, is a fifth of the way to those.
   prove grams >= 5 and front_feet.behind <= 4 * hind_feet.ahead
-  post = if balance < hind_feet.heel() {
-    some(min(balance, balance_of_end(lumps, :tail, :tail_tip)))
-  } else if balance > front_feet.toe() and balance > hind_feet.toe() {
-    some(max(balance, balance_of_end(lumps, :neck, :skull)))
-  } else {
-    none
+  post = match spot_of(balance, hind_feet, front_feet) {
+    :behind => some(min(balance, balance_of_end(lumps, :tail, :tail_tip)))
+    :past => some(max(balance, balance_of_end(lumps, :neck, :skull)))
+    else => none
   }
 
   front_load = if front_feet.middle <= balance <= hind_feet.toe() {

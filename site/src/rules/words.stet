@@ -1,5 +1,6 @@
 // What the museum writes about a beast.
 import ./design { Design, Region }
+import ./feet { spot_of }
 import ./parts { Skull }
 import ./stance { Mount, balance_before_leaning }
 
@@ -122,32 +123,32 @@ pub fn balance_place(mount: Mount) -> Str {
     == (mount.stance is :four_legs(fours) and fours.post is not none)
 
   :four_legs(fours) = mount.stance else return "over the hind feet"
-  if mount.balance < mount.hind_feet.heel() { return "behind the feet" }
-  if mount.balance <= mount.hind_feet.middle { return "back of the hind feet" }
-  if mount.balance <= mount.hind_feet.toe() { return "front of the hind feet" }
-  if mount.balance < fours.front_feet.heel() { return "between the feet" }
-  if mount.balance <= fours.front_feet.toe() { "over the front feet" } else { "past the feet" }
+  match spot_of(mount.balance, mount.hind_feet, fours.front_feet) {
+    :behind => "behind the feet"
+    :back_of_hind => "back of the hind feet"
+    :front_of_hind => "front of the hind feet"
+    :between => "between the feet"
+    :on_front => "over the front feet"
+    :past => "past the feet"
+  }
 }
 
 // Says why it stands as it does.
 pub fn reason(mount: Mount) -> Text {
   :four_legs(fours) = mount.stance else return reason_for_two_legs(mount)
   miss = "{fours.miss.abs().ceil_div(10)} cm"
-  hint = if mount.hind_feet.heel() <= mount.balance <= mount.hind_feet.toe() {
-    " Two legs need it over the middle of the hind feet."
-  } else {
-    ""
-  }
-
   why = if fours.miss > 0 {
-    "Even rearing up, its balance point is {miss} too far forward for two legs.{hint}"
+    "Even rearing up, its balance point is {miss} too far forward for two legs."
   } else {
-    "Its balance point is {miss} too far back for two legs.{hint}"
+    "Its balance point is {miss} too far back for two legs."
   }
 
-  post = fours.post else return why
-  side = if post < mount.hind_feet.heel() { "backward" } else { "forward" }
-  "{why} It would still tip {side}, so a red post props it up."
+  match spot_of(mount.balance, mount.hind_feet, fours.front_feet) {
+    :behind => "{why} It would still tip backward, so a red post props it up."
+    :back_of_hind | :front_of_hind => "{why} Two legs need it over the middle of the hind feet."
+    :between | :on_front => why
+    :past => "{why} It would still tip forward, so a red post props it up."
+  }
 }
 
 fn reason_for_two_legs(mount: Mount) -> Text {

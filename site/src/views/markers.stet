@@ -2,8 +2,8 @@
 import ../drawing/balance_sign { arrow_height, radius }
 import ../drawing/camera { Camera, floor, width }
 import ../drawing/labels { Label }
+import ../rules/feet { Footing }
 import ../rules/point { Point, from_mm }
-import ../rules/stance { Footing }
 
 pub view Caption(label: Label) {
   <g class="caption">

@@ -1,0 +1,15 @@
+const hind = Footing { middle: 0, behind: 100, ahead: 200 }
+
+test "a footprint includes its heel and its toe" {
+  front = Footing { middle: 1000, behind: 50, ahead: 80 }
+  expect [-101, -100, 0, 1, 200, 201].map(it => spot_of(it, hind, front).name)
+    == ["behind", "back_of_hind", "back_of_hind", "front_of_hind", "front_of_hind", "between"]
+  expect [949, 950, 1080, 1081].map(it => spot_of(it, hind, front).name)
+    == ["between", "on_front", "on_front", "past"]
+}
+
+test "hind toes that reach past the front ones count first" {
+  front = Footing { middle: 100, behind: 50, ahead: 80 }
+  expect [100, 181, 200, 201].map(it => spot_of(it, hind, front).name)
+    == ["front_of_hind", "front_of_hind", "front_of_hind", "past"]
+}
