@@ -51,8 +51,8 @@ pub fn balance_height_of(lumps: [Lump]) -> Int {
   lumps.sum(lump => lump.grams * lump.y).floor_div(weight_of(lumps))
 }
 
-// The weight on the front feet of an animal that stands on all fours.
-pub fn front_share(
+// How much of a weight rests on the front one of two supports, by the law of the lever alone.
+pub fn lever_share(
   grams: Size,
   balance: Millimeters,
   hind: Millimeters,

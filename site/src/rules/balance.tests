@@ -8,9 +8,9 @@ test "the balance point is nearer to the heavier lump" {
 }
 
 test "the nearer feet carry more" {
-  expect front_share(8000, 350, 100, 1100) == 2000
-  expect front_share(8000, -50, 100, 1100) == 0
-  expect front_share(8000, 2000, 100, 1100) == 8000
+  expect lever_share(8000, 350, 100, 1100) == 2000
+  expect lever_share(8000, -50, 100, 1100) == 0
+  expect lever_share(8000, 2000, 100, 1100) == 8000
 }
 
 test "four times the weight needs twice the thickness" {

@@ -1,4 +1,5 @@
-// A beast's footprints, and where its balance point lies among them.
+// A beast's footprints, where its balance point lies among them, and how they share its weight.
+import ./balance { lever_share, most_lumps }
 import ./point { Millimeters }
 
 // The stretch of floor that a pair of feet stands on, in millimeters ahead of the hips. Their load
@@ -20,4 +21,27 @@ pub fn spot_of(balance: Int, hind: Footing, front: Footing) -> Spot {
   if balance <= hind.toe() { return :front_of_hind }
   if balance < front.heel() { return :between }
   if balance <= front.toe() { :on_front } else { :past }
+}
+
+// The hind feet carry the rest, since a post only steadies the mount.
+pub fn load_on_front_feet(
+  grams: Size,
+  balance: Millimeters,
+  hind: Footing,
+  front: Footing,
+) -> Size {
+  require grams <= most_lumps * 1_000_000_000
+
+  // Front feet reach back at most four times as far as hind toes reach forward. So a point that's
+  // on them is at least a fifth of the way there, and they carry something.
+  claim if grams >= 5
+      and front.behind <= 4 * hind.ahead
+      and spot_of(balance, hind, front) == :on_front {
+    result > 0
+  }
+
+  // Hind toes can reach past the middle of the front feet. There the lever would leave idle the
+  // very feet that the beast balances on.
+  if front.middle <= balance <= hind.toe() { return 0 }
+  lever_share(grams, balance, hind.middle, front.middle)
 }

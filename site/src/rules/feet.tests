@@ -13,3 +13,9 @@ test "hind toes that reach past the front ones count first" {
   expect [100, 181, 200, 201].map(it => spot_of(it, hind, front).name)
     == ["front_of_hind", "front_of_hind", "front_of_hind", "past"]
 }
+
+test "hind toes that reach the middle of the front feet take the whole weight from there on" {
+  front = Footing { middle: 100, behind: 50, ahead: 180 }
+  expect [99, 100, 200, 201].map(it => load_on_front_feet(8000, it, hind, front))
+    == [7920, 0, 0, 8000]
+}

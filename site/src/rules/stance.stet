@@ -1,9 +1,9 @@
 // Chooses two legs or four, and sizes the legs to suit.
 import ./balance {
-  Lump, Part, balance_of, can_carry, front_share, most_lumps, thickness_for, tipping, weight_of,
+  Lump, Part, balance_of, can_carry, most_lumps, thickness_for, tipping, weight_of,
 }
 import ./design { Design }
-import ./feet { Footing, Spot, spot_of }
+import ./feet { Footing, Spot, load_on_front_feet, spot_of }
 import ./flesh
 import ./point { Millimeters, absurd_measure, to_mm }
 import ./spine { Pose, lay_out, shoulder_socket }
@@ -144,10 +144,7 @@ pub fn mount(design: Design) -> Mount {
     is_within_a_step(design, balance_in(design, leaning(design, lean)))
   })
 
-  claim if result.stance is :two_legs {
-    any lean in -12..=12 { identical(result.pose, leaning(design, lean)) }
-  }
-
+  // A Mount's own claims tie its two-legged pose, or else its miss, to this one.
   claim any lean in -12..=12 { identical(result.upright_pose, leaning(design, lean)) }
 
   // A beast that balances as it is doesn't lean, so the plaque won't call either end heavy.
@@ -156,12 +153,6 @@ pub fn mount(design: Design) -> Mount {
   }
 
   // The distance and the direction that the plaque gives are those of the pose that came closest.
-  claim if result.stance is :four_legs(fours) {
-    any lean in -12..=12 {
-      fours.miss == beyond_a_step(design, balance_in(design, leaning(design, lean)))
-    }
-  }
-
   claim if result.stance is :four_legs(fours) {
     every lean in -12..=12 {
       fours.miss.abs() <= beyond_a_step(design, balance_in(design, leaning(design, lean))).abs()
@@ -287,7 +278,6 @@ fn on_two_legs(design: Design, pose: Pose) -> Mount {
   }
 }
 
-// A post only steadies the mount, so the legs still carry the whole weight.
 fn on_four_legs(design: Design, upright_pose: Pose, miss: Int) -> Mount {
   proved require 0 < miss.abs() <= 1_000_000 and miss == miss_in(design, upright_pose)
 
@@ -296,23 +286,10 @@ fn on_four_legs(design: Design, upright_pose: Pose, miss: Int) -> Mount {
   grams = weight_of(lumps)
   balance = balance_of(lumps)
   prove balances_at(design, pose, balance)
-  hind_feet = hind_feet_for(design, pose, max(min(balance, 0), rearmost_step(design, pose)))
-  front_feet = front_feet_for(design, pose)
 
-  // So a point that's past the hind toes, and on the front feet, is a fifth of the way to those.
-  prove grams >= 5 and front_feet.behind <= 4 * hind_feet.ahead
-  post = match spot_of(balance, hind_feet, front_feet) {
-    :behind => some(min(balance, balance_of_end(lumps, :tail, :tail_tip)))
-    :past => some(max(balance, balance_of_end(lumps, :neck, :skull)))
-    else => none
-  }
-
-  front_load = if front_feet.middle <= balance <= hind_feet.toe() {
-    0
-  } else {
-    front_share(grams, balance, hind_feet.middle, front_feet.middle)
-  }
-
+  (hind_feet, front_feet) = place_four_feet(design, pose, balance)
+  post = post_for(lumps, balance, spot_of(balance, hind_feet, front_feet))
+  front_load = load_on_front_feet(grams, balance, hind_feet, front_feet)
   Mount {
     design,
     pose,
@@ -326,7 +303,32 @@ fn on_four_legs(design: Design, upright_pose: Pose, miss: Int) -> Mount {
   }
 }
 
-// A post goes under the balance point of the neck or the tail, with whatever is on its end.
+// The front feet go under the shoulders. The hind ones go under the hips, or step back toward a
+// balance point that's behind those.
+fn place_four_feet(design: Design, pose: Pose, balance: Int) -> (Footing, Footing) {
+  shoulder = shoulder_socket(design, pose, lay_out(design, pose))
+
+  // A beast that squats has to put its hind feet forward, or its knees would hit the floor. They
+  // stop short of the front feet, even under the shortest body.
+  rearmost = to_mm(min(0.4 * F64(design.hind_leg_length) - 0.5 * pose.hip_height, shoulder.x - 2.0))
+  step = max(min(balance, 0), rearmost)
+  (hind_feet_for(design, pose, step), front_feet_for(design, to_mm(shoulder.x)))
+}
+
+// A beast that would tip gets a post under its heavy end, no nearer in than its balance point.
+fn post_for(lumps: [Lump], balance: Int, spot: Spot) -> Int? {
+  proved require lumps.size <= most_lumps
+  proved require any lump in lumps { lump.part == :neck and lump.grams > 0 }
+  proved require any lump in lumps { lump.part == :tail and lump.grams > 0 }
+
+  match spot {
+    :behind => min(balance, balance_of_end(lumps, :tail, :tail_tip))
+    :past => max(balance, balance_of_end(lumps, :neck, :skull))
+    else => none
+  }
+}
+
+// The balance point of the neck or the tail, with whatever is on its end.
 fn balance_of_end(lumps: [Lump], stem: Part, tip: Part) -> Millimeters {
   proved require lumps.size <= most_lumps
   proved require any lump in lumps { lump.part == stem and lump.grams > 0 }
@@ -335,18 +337,9 @@ fn balance_of_end(lumps: [Lump], stem: Part, tip: Part) -> Millimeters {
   balance_of(lumps.filter(lump => lump.part == stem or lump.part == tip))
 }
 
-// A beast that squats has to put its hind feet forward, or its knees would hit the floor. They
-// stop short of the front feet, even under the shortest body.
-fn rearmost_step(design: Design, pose: Pose) -> Int {
-  shoulder = shoulder_socket(design, pose, lay_out(design, pose))
-  to_mm(min(0.4 * F64(design.hind_leg_length) - 0.5 * pose.hip_height, shoulder.x - 2.0))
-}
-
-// On all fours, the front feet go under the shoulders.
-fn front_feet_for(design: Design, pose: Pose) -> Footing {
-  shoulder = shoulder_socket(design, pose, lay_out(design, pose))
+fn front_feet_for(design: Design, middle: Millimeters) -> Footing {
   length = design.front_leg_length
-  Footing { middle: to_mm(shoulder.x), behind: length * 120 / 100, ahead: length * 2 }
+  Footing { middle, behind: length * 120 / 100, ahead: length * 2 }
 }
 
 // A pair that carries little while the beast stands still would have to take more as it walked.
