@@ -1,7 +1,8 @@
 // Puts the whole skeleton together. The views only loop over what's in a Figure.
 import ../rules/balance { balance_height_of, balance_of }
 import ../rules/design { Design, Region }
-import ../rules/fittings { Fitting }
+import ../rules/feet { far_front_foot_ahead, far_hind_foot_behind, near_front_foot_behind }
+import ../rules/fittings { Fitting, skull_center, tail_tip_center }
 import ../rules/flesh
 import ../rules/point { Point, absurd_measure, from_mm, mix, to_mm }
 import ../rules/spine { Pose, hip_socket, lay_out, region_at, shoulder_socket }
@@ -144,10 +145,10 @@ pub fn Figure.post_top(self) -> Point? {
 
   x = try @post
   joints =
-    @backbones.map(drawn => drawn.bone.front()) + [@tail_tip.base, @tail_tip.offset(-0.3, 0.0)]
+    @backbones.map(drawn => drawn.bone.front()) + [@tail_tip.base, tail_tip_center(@tail_tip)]
 
   // Partway through a move, the post may be beyond either end.
-  var ahead = @skull.offset(0.4, 0.0)
+  var ahead = skull_center(@skull)
   if x >= ahead.x { return Point(x, ahead.y) }
   for joint in joints {
     if x >= joint.x {
@@ -160,8 +161,7 @@ pub fn Figure.post_top(self) -> Point? {
   Point(x, ahead.y)
 }
 
-// One foot is a little ahead of the other, so that both can be seen. Together they cover the
-// mount's footing.
+// Together, the two feet cover the mount's footing.
 fn hind_legs(mount: Mount, pose: Pose, middle: F64) -> LegPair {
   length = F64(mount.design.hind_leg_length)
   leg = Leg {
@@ -173,15 +173,15 @@ fn hind_legs(mount: Mount, pose: Pose, middle: F64) -> LegPair {
 
   LegPair {
     near: leg.bent(leg.standing_at(middle)),
-    far: leg.bent(leg.standing_at(middle - 0.19 * pose.hip_height)),
+    far: leg.bent(leg.standing_at(middle - far_hind_foot_behind * pose.hip_height)),
   }
 }
 
 fn front_legs(mount: Mount, socket: Point, down: F64) -> LegPair {
   length = F64(mount.design.front_leg_length)
   leg = Leg { pair: :front, socket, length, thickness: from_mm(mount.front_legs.thickness) }
-  (near, far) =
-    (leg.standing_at(socket.x - 0.12 * length), leg.standing_at(socket.x + 0.06 * length))
+  near = leg.standing_at(socket.x - near_front_foot_behind * length)
+  far = leg.standing_at(socket.x + far_front_foot_ahead * length)
   LegPair {
     near: leg.bent(lowered(leg.tucked(1.0), near, down)),
     far: leg.bent(lowered(leg.tucked(0.6), far, down)),

@@ -1,11 +1,12 @@
 // Bends each leg to put its foot in place, and shapes its bones.
+import ../rules/feet { claw_tip, front_toes, hind_toes }
 import ../rules/point { Point, heading }
 import ./outline { Outline, long_bone, ribbon }
 
 // The lengths of its bones, as shares of the whole leg. The toes are extra.
 pub table Pair | upper: F64 | lower: F64 | foot: F64 | toes: F64 {
-  hind         | 0.42       | 0.39       | 0.19      | 0.17
-  front        | 0.44       | 0.38       | 0.18      | 0.13
+  hind         | 0.42       | 0.39       | 0.19      | hind_toes
+  front        | 0.44       | 0.38       | 0.18      | front_toes
 }
 
 pub data Leg { pair: Pair, socket: Point, length: F64, thickness: F64 }
@@ -69,7 +70,7 @@ pub fn DrawnLeg.bones(self) -> List<Outline> {
 fn DrawnLeg.toe(self, reach: F64, lift: F64) -> List<Outline> {
   width = @leg.toe_width()
   length = reach * @leg.pair.toes * @leg.length
-  joints = [(0.0, 0.2), (0.38, 0.0), (0.68, -0.1), (0.86, 0.0), (1.08, -0.6)].map(
+  joints = [(0.0, 0.2), (0.38, 0.0), (0.68, -0.1), (0.86, 0.0), (claw_tip, -0.6)].map(
     ((ahead, above)) => {
       @ball + Point(ahead * length, (lift + above) * width).turned(@toe_angle)
     }

@@ -1,11 +1,51 @@
 // A beast's footprints, where its balance point lies among them, and how they share its weight.
 import ./balance { lever_share, most_lumps }
-import ./point { Millimeters }
+import ./design { Design }
+import ./point { Millimeters, absurd_measure, to_mm }
+import ./spine { Pose }
+
+// The drawing and the footprints both start from these measures, so the two agree.
+
+// The toes' length, as a share of their leg's. A claw ends this many toe lengths from the ball.
+pub const hind_toes = 0.17
+pub const front_toes = 0.13
+pub const claw_tip = 1.08
+
+// One foot of each pair is a little behind the other, so that both can be seen. The near hind foot
+// is at its footprint's middle. The far one is behind it by a share of the hips' height, so the
+// lower a beast crouches, the closer together it keeps them.
+pub const far_hind_foot_behind = 0.19
+
+// There's a front foot on each side of their footprint's middle, by these shares of the leg.
+pub const near_front_foot_behind = 0.12
+pub const far_front_foot_ahead = 0.06
+
+// How far a footprint reaches from its middle, in millimeters for each meter of leg.
+const hind_toe_reach = per_meter(claw_tip * hind_toes)
+const front_heel_reach = per_meter(near_front_foot_behind)
+const front_toe_reach = per_meter(far_front_foot_ahead + claw_tip * front_toes)
+
+fn per_meter(share: F64) -> Int { to_mm(100.0 * share) }
 
 // The stretch of floor that a pair of feet stands on, in millimeters ahead of the hips. Their load
 // rests at `middle`. It runs back from there to the ball of one foot, and on to the other's claws.
-// Those lengths have to match the feet in drawing/figure.stet, whose tests compare them.
 pub data Footing { middle: Millimeters, behind: Size, ahead: Size }
+
+pub fn Footing.hind(design: Design, pose: Pose, middle: Millimeters) -> Footing {
+  Footing {
+    middle,
+    behind: Size.of(to_mm(far_hind_foot_behind * pose.hip_height)) else absurd_measure(),
+    ahead: design.hind_leg_length * hind_toe_reach / 100,
+  }
+}
+
+pub fn Footing.front(design: Design, middle: Millimeters) -> Footing {
+  Footing {
+    middle,
+    behind: design.front_leg_length * front_heel_reach / 100,
+    ahead: design.front_leg_length * front_toe_reach / 100,
+  }
+}
 
 pub fn Footing.heel(self) -> Int { @middle - @behind }
 

@@ -1,5 +1,9 @@
 const hind = Footing { middle: 0, behind: 100, ahead: 200 }
 
+test "a footprint's reach is rounded to a millimeter for each meter of leg" {
+  expect (hind_toe_reach, front_heel_reach, front_toe_reach) == (184, 120, 200)
+}
+
 test "a footprint includes its heel and its toe" {
   front = Footing { middle: 1000, behind: 50, ahead: 80 }
   expect [-101, -100, 0, 1, 200, 201].map(it => spot_of(it, hind, front).name)

@@ -30,6 +30,11 @@ pub fn tail_tip(design: Design, spine: [Backbone]) -> Fitting {
   Fitting { backbone: last, base: spine[last].rear(), angle: spine[last].angle, size }
 }
 
+// The skull and the tail's tip are weighed at these places, so a post under either aims there.
+pub fn skull_center(fitting: Fitting) -> Point { fitting.offset(0.4, 0.0) }
+
+pub fn tail_tip_center(fitting: Fitting) -> Point { fitting.offset(-0.3, 0.0) }
+
 // A row that runs from the shoulders to two thirds of the way down the tail, tallest in its middle.
 pub fn armor(design: Design, spine: [Backbone]) -> List<Fitting> {
   proved require is_spine_of(design, spine)

@@ -1,7 +1,7 @@
 // Estimates the flesh as paleontologists do, by putting an oval slice of it around each backbone.
 import ./balance { Lump, Part, most_lumps, weight_of }
 import ./design { Design, Region }
-import ./fittings { Fitting }
+import ./fittings { Fitting, skull_center, tail_tip_center }
 import ./point { Point, absurd_measure, heading, mix, to_mm }
 import ./spine { Backbone, Pose, hip_socket, is_spine_of, shoulder_socket }
 
@@ -65,9 +65,9 @@ pub fn weigh(design: Design, pose: Pose, spine: [Backbone]) -> List<Lump> {
   }
 
   skull = fittings.skull(design, spine)
-  lumps.push(fitted(:skull, skull, design.skull.heft, skull.offset(0.4, 0.0)))
+  lumps.push(fitted(:skull, skull, design.skull.heft, skull_center(skull)))
   tip = fittings.tail_tip(design, spine)
-  lumps.push(fitted(:tail_tip, tip, design.tail_tip.heft, tip.offset(-0.3, 0.0)))
+  lumps.push(fitted(:tail_tip, tip, design.tail_tip.heft, tail_tip_center(tip)))
   for piece in fittings.armor(design, spine) {
     invariant has_slices(lumps, spine) and weight_of(lumps) >= spine.size
 

@@ -185,15 +185,6 @@ pub fn step_toward(design: Design, balance: Int) -> Millimeters {
   balance.clamp(-reach_behind(design), reach_ahead(design))
 }
 
-// The lower a beast crouches, the closer together it keeps its hind feet.
-fn hind_feet_for(design: Design, pose: Pose, balance: Int) -> Footing {
-  Footing {
-    middle: step_toward(design, balance),
-    behind: Size.of(to_mm(0.19 * pose.hip_height)) else absurd_measure(),
-    ahead: design.hind_leg_length * 184 / 100,
-  }
-}
-
 fn miss_in(design: Design, pose: Pose) -> Int {
   balance = balance_in(design, pose)
   balance - step_toward(design, balance)
@@ -272,7 +263,7 @@ fn on_two_legs(design: Design, pose: Pose) -> Mount {
     stance: :two_legs,
     grams,
     balance,
-    hind_feet: hind_feet_for(design, pose, balance),
+    hind_feet: Footing.hind(design, pose, step_toward(design, balance)),
     hind_legs: legs_for(grams, grams / 2, design.hind_leg_length),
     front_legs: legs_for(0, 0, design.front_leg_length),
   }
@@ -311,8 +302,8 @@ fn place_four_feet(design: Design, pose: Pose, balance: Int) -> (Footing, Footin
   // A beast that squats has to put its hind feet forward, or its knees would hit the floor. They
   // stop short of the front feet, even under the shortest body.
   rearmost = to_mm(min(0.4 * F64(design.hind_leg_length) - 0.5 * pose.hip_height, shoulder.x - 2.0))
-  step = max(min(balance, 0), rearmost)
-  (hind_feet_for(design, pose, step), front_feet_for(design, to_mm(shoulder.x)))
+  step = step_toward(design, max(min(balance, 0), rearmost))
+  (Footing.hind(design, pose, step), Footing.front(design, to_mm(shoulder.x)))
 }
 
 // A beast that would tip gets a post under its heavy end, no nearer in than its balance point.
@@ -335,11 +326,6 @@ fn balance_of_end(lumps: [Lump], stem: Part, tip: Part) -> Millimeters {
   claim never panics
 
   balance_of(lumps.filter(lump => lump.part == stem or lump.part == tip))
-}
-
-fn front_feet_for(design: Design, middle: Millimeters) -> Footing {
-  length = design.front_leg_length
-  Footing { middle, behind: length * 120 / 100, ahead: length * 2 }
 }
 
 // A pair that carries little while the beast stands still would have to take more as it walked.
