@@ -3,7 +3,8 @@ import storage
 import widgets/toasts
 import ./bench
 import ./rules/design { Design }
-import ./rules/roster { Hall, Removed, Resident }
+import ./rules/removed { Removed }
+import ./rules/roster { Hall, Resident }
 
 // Only :unsent outlasts a killed browser. An earlier version's save stands in until it has one.
 live old_save = storage.slot("hall", Hall(), from_text: roster.read)
