@@ -14,7 +14,7 @@ live saved = storage.slot("hall", @old_save.value, from_text: roster.read, area:
 var removed = Removed()
 
 pub live residents = @saved.value.residents
-pub live away = @removed.missing_from(@saved.value)
+pub live away = @removed.away_from(@saved.value)
 pub live in_work = @residents.first_where(it => it.id == bench.working_on)
 
 task follow_the_hall {

@@ -31,7 +31,7 @@ test "the beasts on offer agree with a diary, whichever tab acts" (steps: List<(
         }
       }
       :put_back(beast) => {
-        offers = removed.missing_from(hall)
+        offers = removed.away_from(hall)
         hall.put_back(offers.first_where(it => it.design.neck_bones == beast) else continue)
       }
       :reload => {
@@ -47,6 +47,6 @@ test "the beasts on offer agree with a diary, whichever tab acts" (steps: List<(
       expected.push((last_names[beast], beast))
     }
 
-    expect removed.missing_from(hall).map(it => (it.name, Int(it.design.neck_bones))) == expected
+    expect removed.away_from(hall).map(it => (it.name, Int(it.design.neck_bones))) == expected
   }
 }
