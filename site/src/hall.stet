@@ -5,10 +5,11 @@ import ./bench
 import ./rules/design { Design }
 import ./rules/removed { Removed }
 import ./rules/roster { Hall, Resident }
+import ./rules/saves
 
 // Only :unsent outlasts a killed browser. An earlier version's save stands in until it has one.
-live old_save = storage.slot("hall", Hall(), from_text: roster.read)
-live saved = storage.slot("hall", @old_save.value, from_text: roster.read, area: :unsent)
+live old_save = storage.slot("hall", Hall(), from_text: saves.read)
+live saved = storage.slot("hall", @old_save.value, from_text: saves.read, area: :unsent)
 
 // These aren't saved, so they belong to this tab, until it's reloaded.
 var removed = Removed()

@@ -1,6 +1,7 @@
 // Who lives in the child's hall, and how they come and go.
 import json { Json }
 import ./design { Design }
+import ./saves { SavedHall }
 import ./stance
 import ./words
 
@@ -24,7 +25,7 @@ pub type Hall { pub readonly residents: List<Resident> = [], next_id: Int = 1 }
   }
   claim every resident in @residents { resident.id < @next_id }
 
-pub fn Hall.new() -> Hall { Hall {} }
+pub fn Hall.new(next_id: Int = 1) -> Hall { Hall { next_id } }
 
 // Returns the beast's id. One that's already there just takes the new name.
 pub fn Hall.add(edit self, name: Str, design: Design) -> ignorable Int {
@@ -117,37 +118,11 @@ pub fn Hall.put_back(edit self, resident: Resident) {
   @next_id = max(@next_id, id.checked_add(1) else panic("the hall has run out of ids"))
 }
 
-data SavedHall { residents: List<Resident> = [], next_id: Int = 1 }
-pub SavedHall is Json
-
 pub Hall is Json { is_saved = true }
 
-// An earlier version could save two beasts under one id. Such a hall is mended as it's read, since
-// refusing it would lose every beast. That makes `put_back` part of how saves are read.
+// Only a type's own file may say how it's saved. The rest of that is in saves.stet.
 pub Hall is StandIn {
   fn stand_in(self) -> SavedHall { SavedHall { residents: @residents, next_id: @next_id } }
 
-  fn from_stand_in(take saved: SavedHall) -> Hall? {
-    var hall = Hall { next_id: usable(saved.next_id) }
-    for resident in saved.residents {
-      hall.put_back(Resident { ..resident, id: usable(resident.id) })
-    }
-
-    hall
-  }
-}
-
-// An id that was typed in by hand could leave no room to count on from.
-fn usable(id: Int) -> Int { Size.of(id) else 0 }
-
-data DamagedHall { residents: List<json.RawJson> }
-DamagedHall is Json
-
-// A beast that can't be read is left out, so that it doesn't take the others with it.
-pub fn read(text: Str) -> Hall? {
-  if json.try_decode<Hall>(text) is some(hall) { return hall }
-
-  damaged = try json.try_decode<DamagedHall>(text)
-  residents = damaged.residents.filter_map(it => json.try_decode<Resident>(it.text()))
-  Hall.from_stand_in(SavedHall { residents })
+  fn from_stand_in(take saved: SavedHall) -> Hall? { saved.mended() }
 }
