@@ -1,5 +1,6 @@
 @import "stet/look";
 @import "./styles/layout.css";
+@import "./styles/stage.css";
 @import "./styles/controls.css";
 @import "./styles/picture.css";
 @import "./styles/plaque.css";

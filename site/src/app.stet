@@ -5,7 +5,7 @@ import ./presses
 import ./views/controls { Controls }
 import ./views/gallery { Gallery }
 import ./views/plaque { Plaque }
-import ./views/playground { Playground }
+import ./views/see_saw { SeeSawSection }
 import ./views/stage { Stage }
 
 // No index, sum or division on the page can fail, in its rules, its views or its handlers.
@@ -35,7 +35,7 @@ view Page() {
       <Stage/>
       <Controls/>
       <Plaque mount={bench.mount}/>
-      <Playground mount={bench.mount}/>
+      <SeeSawSection mount={bench.mount}/>
     </div>
     <Gallery/>
     <toasts.ToastList/>

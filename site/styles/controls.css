@@ -57,18 +57,24 @@
 .ideas .choice { padding: 0.6rem 0.4rem 0.4rem; font-size: 0.85rem; }
 .choice .portrait { height: 4.4rem; overflow: visible; --line: 0.25; }
 
-.tools {
-  grid-area: tools;
+.name-form {
   display: flex;
-  flex-wrap: wrap;
-  align-items: center;
-  gap: 0.4rem 1rem;
-  min-height: 3rem;
-  padding: 0.5rem 8rem 0.5rem 1rem;
-  border-top: 1px solid #ffffff1a;
-  border-radius: 0 0 12px 12px;
-  background: var(--floor);
-  color: var(--chalk);
+  flex-flow: row wrap;
+  align-items: end;
+  gap: 0.5rem;
+  margin-top: 1rem;
+  padding-top: 1rem;
+  border-top: 1px solid var(--border);
+  outline: none;
 }
 
-.count { min-width: 8.25rem; }
+.name-form label { flex: 1; min-width: 0; }
+.name-form button { flex: none; align-self: end; }
+
+.name-form .save {
+  width: 100%;
+  max-width: 100%;
+  height: auto;
+  white-space: normal;
+  overflow-wrap: anywhere;
+}

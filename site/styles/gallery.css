@@ -1,18 +1,3 @@
-.name-form {
-  display: flex;
-  flex-flow: row wrap;
-  align-items: end;
-  gap: 0.5rem;
-  margin-top: 1rem;
-  padding-top: 1rem;
-  border-top: 1px solid var(--border);
-  outline: none;
-}
-
-.name-form label { flex: 1; min-width: 0; }
-.name-form button { flex: none; align-self: end; }
-.name-form .save { width: 100%; }
-
 .gallery {
   display: grid;
   grid-template-columns: minmax(0, 1fr);
@@ -49,7 +34,7 @@
 .gallery li { display: grid; flex: none; justify-items: center; margin: 0; }
 .gallery li > svg { max-width: none; overflow: visible; --line: 0.4; }
 
-.away button, .save { max-width: 100%; height: auto; white-space: normal; overflow-wrap: anywhere; }
+.away button { max-width: 100%; height: auto; white-space: normal; overflow-wrap: anywhere; }
 
 .sign {
   display: grid;

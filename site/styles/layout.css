@@ -42,11 +42,6 @@ h1 { font-size: 1.75rem; }
   align-items: start;
 }
 
-.stage { grid-area: stage; background: none; }
-.stage .zoomable-frame { border-radius: 12px 12px 0 0; }
-
-/* The zoom buttons would cover a label, so they go in the bar under the picture. */
-.stage .zoomable-buttons { inset: calc(100% + 0.5rem) 0.5rem auto auto; }
 .controls { grid-area: controls; }
 
 /* A beast's name may be one long word. */
@@ -75,10 +70,6 @@ h1 { font-size: 1.75rem; }
 @media (width < 50rem) {
   .museum { padding-inline: 0.75rem; }
   .workshop { display: flex; flex-direction: column; align-items: stretch; }
-  .stage, .workshop .tools { margin-inline: -0.75rem; border-radius: 0; }
-  .stage .zoomable-frame { border-radius: 0; }
-  .stage .zoomable-buttons { display: none; }
-  .workshop .tools { padding-right: 1rem; }
   .controls { margin-block: 0.75rem; }
 }
 

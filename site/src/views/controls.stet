@@ -7,7 +7,7 @@ import ../rules/examples
 import ../rules/parts { Armor, Skull, TailTip }
 import ../rules/point { Point }
 import ../rules/words
-import ./gallery { NameForm }
+import ./name_form { NameForm }
 import ./portrait { Portrait }
 import ./skeleton { Casting }
 import ./slider { Slider }

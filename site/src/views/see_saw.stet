@@ -3,7 +3,7 @@ import ../drawing/plank { half_length, half_width }
 import ../rules/see_saw { Rider, SeeSaw }
 import ../rules/stance { Mount }
 
-pub view Playground(mount: Mount) {
+pub view SeeSawSection(mount: Mount) {
   live see_saw = SeeSaw(mount)
   live strongest = @see_saw.riders.map(rider => rider.pull()).max() else 0
 
