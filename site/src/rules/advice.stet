@@ -1,5 +1,6 @@
 // Looks for one change that would put a beast on two legs.
 import ./design { Design, Dial }
+import ./drawers { page_order }
 import ./parts { Armor, Skull, TailTip }
 import ./stance { Mount, mount }
 
@@ -45,12 +46,6 @@ pub fn Change.label(self, design: Design) -> Text {
 }
 
 pub type Advice = works(List<Change>) | closer(Change) | stuck
-
-// The sliders under Stretch, Body and Parts, each from the top.
-pub const page_order: List<Dial> = [
-  :neck_bones, :neck_bone_length, :tail_bones, :tail_bone_length, :hind_leg_length,
-  :front_leg_length, :back_bones, :hip_bones, :back_bone_length, :rib_length, :skull_length,
-]
 
 // Only the multiples of this are tried.
 table stride(dial: Dial) -> Int {

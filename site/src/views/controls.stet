@@ -2,7 +2,8 @@
 import widgets/tabs
 import ../bench
 import ../drawing/casts { Cast }
-import ../rules/design { Design, Dial }
+import ../rules/design { Design }
+import ../rules/drawers { Drawer, Group }
 import ../rules/examples
 import ../rules/parts { Armor, Skull, TailTip }
 import ../rules/point { Point }
@@ -11,13 +12,6 @@ import ./name_form { NameForm }
 import ./portrait { Portrait }
 import ./skeleton { Casting }
 import ./slider { Slider }
-
-table Drawer | label: Str {
-  stretch    | "Stretch"
-  body       | "Body"
-  parts      | "Parts"
-  ideas      | "Ideas"
-}
 
 pub view Controls() {
   var drawer = Drawer.stretch
@@ -37,17 +31,9 @@ pub view Controls() {
       </tabs.Tabs>
       <tabs.Panel id="drawers">
         match @drawer {
-          :stretch => {
-            <Sliders title="Neck" dials={[Dial.neck_bones, Dial.neck_bone_length]}/>
-            <Sliders title="Tail" dials={[Dial.tail_bones, Dial.tail_bone_length]}/>
-            <Sliders title="Legs" dials={[Dial.hind_leg_length, Dial.front_leg_length]}/>
-          }
+          :stretch => <Sliders drawer={:stretch}/>
           :body => {
-            <Sliders
-              title="Back and hips"
-              dials={[Dial.back_bones, Dial.hip_bones, Dial.back_bone_length]}
-            />
-            <Sliders title="Belly" dials={[Dial.rib_length]}/>
+            <Sliders drawer={:body}/>
             <p class="muted">
               "Each back bone carries one pair of ribs. Longer ribs hold a bigger belly, and bigger armor too."
             </p>
@@ -61,16 +47,18 @@ pub view Controls() {
   </section>
 }
 
-view Sliders(title: Str, dials: [Dial]) {
-  <fieldset>
-    <legend>{title}</legend>
-    for dial in dials { <Slider dial={dial}/> }
-  </fieldset>
+view Sliders(drawer: Drawer) {
+  for group in Group.all if group.drawer == drawer {
+    <fieldset>
+      <legend>{group.title}</legend>
+      for dial in group.dials { <Slider dial={dial}/> }
+    </fieldset>
+  }
 }
 
 view Parts(design: Design) {
   <fieldset>
-    <legend>"Skull"</legend>
+    <legend>{Group.skull.title}</legend>
     <div class="choices skulls">
       for skull in Skull.all {
         <Choice
@@ -82,7 +70,7 @@ view Parts(design: Design) {
         />
       }
     </div>
-    <Slider dial={:skull_length}/>
+    for dial in Group.skull.dials { <Slider dial={dial}/> }
   </fieldset>
   <fieldset>
     <legend>"Armor"</legend>

@@ -1,7 +1,7 @@
 import json
 import test_tabs { BoundingBox, BrowserTab, css, open_tab, wait }
 import ../helpers { idea, open_with }
-import ../rules/advice { page_order }
+import ../rules/drawers { page_order }
 
 with test_tabs
 
@@ -156,6 +156,10 @@ test "the order that settles Help's ties is the page's" {
   }
 
   expect labels == page_order.map(dial => "{dial.label}")
+  expect page_order == [
+    :neck_bones, :neck_bone_length, :tail_bones, :tail_bone_length, :hind_leg_length,
+    :front_leg_length, :back_bones, :hip_bones, :back_bone_length, :rib_length, :skull_length,
+  ]
 }
 
 fn is_within(inner: BoundingBox, outer: BoundingBox) -> Bool {
