@@ -12,7 +12,7 @@ import ./views/stage { Stage }
 must only panic explicitly
 
 view Page() {
-  <main class="museum" on.pointerup={presses.end(event)}>
+  <main class="museum" on.pointerup={presses.end(event)} on.pointercancel={presses.cancel()}>
     <header>
       <hgroup>
         <h1>"The Museum Skeleton"</h1>
