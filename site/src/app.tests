@@ -1,6 +1,6 @@
 import test_tabs { BoundingBox, css, open_tab }
 import ./drawing/casts
-import ./helpers { crash_and_reopen, idea, open_with }
+import ./helpers { crash_and_reopen, idea, is_within, open_with, screen_of, see_saw_caption }
 
 with test_tabs
 
@@ -90,10 +90,6 @@ test "on a phone, upright or sideways, the verdict stays in sight while a slider
   expect tab.value("Tail bones") == "30" and tab.texts(css(".verdict")) == ["Stands on two legs"]
 }
 
-fn is_between(box: BoundingBox, top: F64, bottom: F64) -> Bool {
-  top <= box.y and box.y + box.height <= bottom
-}
-
 test "beside the picture, the sliders follow the page down to the see-saw" {
   tab = open_with(idea("Plate back"))
   tab.resize(1280, 800)
@@ -103,12 +99,12 @@ test "beside the picture, the sliders follow the page down to the see-saw" {
   tab.scroll_by(css("html"), 0.0, (see_saw.y + see_saw.height - 800.0).ceil())
 
   for caption in ["Tips forward", "Level"] {
-    expect tab.texts(css(".see-saw figcaption")) == [caption]
-    expect is_between(tab.bounding_box(css(".see-saw")), 0.0, 800.0)
+    expect see_saw_caption(tab) == caption
+    expect is_within(tab.bounding_box(css(".see-saw")), screen_of(1280, 800))
     panel = tab.bounding_box(css(".controls"))
-    expect is_between(panel, 0.0, 800.0)
+    expect is_within(panel, screen_of(1280, 800))
     sliders = tab.bounding_boxes(css(".slider"))
-    expect sliders.size == 6 and sliders.all(it => is_between(it, panel.y, panel.y + panel.height))
+    expect sliders.size == 6 and sliders.all(it => is_within(it, panel))
     tab.press_in("Tail bones", "right")
   }
 }
@@ -122,7 +118,7 @@ test "on a short screen, every control can be brought into sight, clear of a not
 
   // The warning about full storage would take the last 64 pixels.
   (panel, notice) = (tab.bounding_box(css(".controls")), tab.bounding_box(css(".toast")))
-  expect is_between(panel, 0.0, F64(height) - 64.0) and not panel.overlaps(notice)
+  expect is_within(panel, screen_of(width, height - 64)) and not panel.overlaps(notice)
 
   controls = css(".controls button, .controls input")
   var seen = Set<Int>()
@@ -130,7 +126,7 @@ test "on a short screen, every control can be brought into sight, clear of a not
   for _ in 0..6 {
     window = tab.bounding_box(css(".cabinet"))
     for i, box in tab.bounding_boxes(controls) {
-      if is_between(box, window.y, window.y + window.height) { seen.add(i) }
+      if is_within(box, window) { seen.add(i) }
     }
 
     tab.scroll_by(css(".cabinet"), 0.0, 100.0)

@@ -1,4 +1,5 @@
 import test_tabs { css, open_blank_tab, open_tab, wait }
+import ./helpers { drag_mouse }
 
 with test_tabs
 
@@ -44,11 +45,8 @@ test "choosing a part twice is one step" {
 test "each drag of a slider is one step" {
   tab = open_tab("/")
   var stops: List<Text> = [tab.value("Tail bones")]
-  width = tab.bounding_box("Tail bones").width
   for drag in [[0.5, 0.7, 0.85], [0.85, 0.4, 0.2]] {
-    tab.point_at("Tail bones", drag[0] * width, 15.0)
-    tab.pointer_down()
-    for x in drag { tab.point_at("Tail bones", x * width, 15.0) }
+    drag_mouse(tab, "Tail bones", drag[0], drag)
     tab.pointer_up()
     stops.push(tab.value("Tail bones"))
   }

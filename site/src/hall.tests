@@ -3,7 +3,7 @@ import ./helpers { crash_and_reopen, idea, keep_as, names, open_with, stretch_th
 
 with test_tabs
 
-fn offers(tab: BrowserTab) -> List<Text> { tab.texts(css(".away button")) }
+fn put_back_buttons(tab: BrowserTab) -> List<Text> { tab.texts(css(".away button")) }
 
 fn open_with_two_beasts() -> BrowserTab {
   tab = open_tab("/")
@@ -157,14 +157,14 @@ test "removed beasts can be put back in their places long after their notices, u
 
   for name in ["Bo", "Cy"] { tab.click("Remove {name}") }
   wait(1m)
-  expect offers(tab) == ["Put back Cy", "Put back Bo"]
+  expect put_back_buttons(tab) == ["Put back Cy", "Put back Bo"]
   tab.click("Put back Bo")
-  expect names(tab) == ["Bo", "Ada"] and offers(tab) == ["Put back Cy"]
+  expect names(tab) == ["Bo", "Ada"] and put_back_buttons(tab) == ["Put back Cy"]
   tab.click("Put back Cy")
-  expect names(tab) == ["Cy", "Bo", "Ada"] and offers(tab) == []
+  expect names(tab) == ["Cy", "Bo", "Ada"] and put_back_buttons(tab) == []
   tab.click("Remove Ada")
   tab.reload()
-  expect names(tab) == ["Cy", "Bo"] and offers(tab) == []
+  expect names(tab) == ["Cy", "Bo"] and put_back_buttons(tab) == []
 }
 
 test "a design has one button, with its last name, and none while it's in the hall" {
@@ -172,35 +172,36 @@ test "a design has one button, with its last name, and none while it's in the ha
   keep_as(tab, "Chomper")
   tab.click("Remove Chomper")
   expect tab.has_text(css(".gallery"), "Your hall is empty.")
-    and offers(tab) == ["Put back Chomper"]
+    and put_back_buttons(tab) == ["Put back Chomper"]
   keep_as(tab, "Rex")
-  expect offers(tab) == []
+  expect put_back_buttons(tab) == []
   tab.click("Remove Rex")
-  expect offers(tab) == ["Put back Rex"]
+  expect put_back_buttons(tab) == ["Put back Rex"]
 }
 
 test "the notice's button takes the lasting one away" {
   tab = open_with_two_beasts()
   tab.click("Remove Noodle")
-  expect offers(tab) == ["Put back Noodle"]
+  expect put_back_buttons(tab) == ["Put back Noodle"]
   tab.click("Put it back")
-  expect offers(tab) == []
+  expect put_back_buttons(tab) == []
 }
 
 test "a button stays in its own tab, and follows what another tab does with its beast" {
   (first, second) = (open_with_two_beasts(), open_tab("/"))
   first.click("Remove Noodle")
   wait(1s)
-  expect offers(first) == ["Put back Noodle"] and offers(second) == []
+  expect put_back_buttons(first) == ["Put back Noodle"] and put_back_buttons(second) == []
   keep_as(second, "Spaghetti")
   wait(1s)
-  expect offers(first) == []
+  expect put_back_buttons(first) == []
   second.click("Remove Spaghetti")
   wait(1s)
-  expect offers(first) == ["Put back Spaghetti"] and offers(second) == offers(first)
+  expect put_back_buttons(first) == ["Put back Spaghetti"]
+    and put_back_buttons(second) == put_back_buttons(first)
   first.click("Put back Spaghetti")
   wait(1s)
-  expect names(second) == ["Spaghetti", "Chomper"] and offers(second) == []
+  expect names(second) == ["Spaghetti", "Chomper"] and put_back_buttons(second) == []
 }
 
 test "two removed beasts that had the same id can both be put back" {
@@ -209,7 +210,7 @@ test "two removed beasts that had the same id can both be put back" {
   tab.store(:unsent, "hall", none)
   keep_as(tab, "Newcomer")
   tab.click("Remove Newcomer")
-  expect offers(tab) == ["Put back Newcomer", "Put back Chomper"]
+  expect put_back_buttons(tab) == ["Put back Newcomer", "Put back Chomper"]
   for name in ["Newcomer", "Chomper"] { tab.click("Put back {name}") }
   expect names(tab) == ["Chomper", "Newcomer"]
 }
@@ -220,7 +221,7 @@ test "a button with the longest name fits a phone" {
   name = "W".repeat(40)
   keep_as(tab, name)
   tab.press_in("Remove {name}", "enter")
-  expect offers(tab) == ["Put back {name}"]
+  expect put_back_buttons(tab) == ["Put back {name}"]
   expect not tab.overflows_horizontally(css("html"))
     and not tab.overflows_horizontally(css(".away button"))
 }

@@ -1,5 +1,5 @@
 import json
-import test_tabs { BrowserTab, TabStorageArea, css, open_blank_tab }
+import test_tabs { BoundingBox, BrowserTab, TabStorageArea, css, open_blank_tab }
 import ./rules/design { Design }
 import ./rules/examples
 import ./rules/point { Point }
@@ -22,6 +22,24 @@ pub const squatter = Design {
   tail_bone_length: 6,
   hind_leg_length: 400,
   front_leg_length: 50,
+}
+
+// It has Big hunter's body and the longest tail there is, so it tips backward and needs a post.
+pub const long_tailed = Design { tail_bones: 60, tail_bone_length: 30 }
+
+// Its tail makes the picture so wide that its other backbones are tiny.
+pub const long_tailed_runner = Design {
+  ..idea("Little runner"),
+  tail_bones: 60,
+  tail_bone_length: 30,
+}
+
+// It's on four legs, with its balance point on the front of its hind feet.
+pub const on_its_toes = Design {
+  ..idea("Little runner"),
+  skull_length: 110,
+  neck_bones: 20,
+  hind_leg_length: 221,
 }
 
 // Opens the page as a child would find it who had left this beast on the bench. That goes by an
@@ -50,6 +68,23 @@ pub fn stretch_the_neck(tab: BrowserTab) {
   tab.type("Length of each neck bone", "40")
 }
 
+// This turns the first beast into `long_tailed`.
+pub fn stretch_the_tail(tab: BrowserTab) {
+  tab.type("Tail bones", "{long_tailed.tail_bones}")
+  tab.type("Length of each tail bone", "{long_tailed.tail_bone_length}")
+}
+
+// Presses the mouse's button on a slider and moves along it, by shares of its width. The button
+// stays down until `tab.pointer_up()`.
+pub fn drag_mouse(tab: BrowserTab, slider: Str, from: F64, stops: [F64]) {
+  width = tab.bounding_box(slider).width
+  tab.point_at(slider, from * width, 15.0)
+  tab.pointer_down()
+  for share in stops { tab.point_at(slider, share * width, 15.0) }
+}
+
+pub fn see_saw_caption(tab: BrowserTab) -> Text { tab.texts(css(".see-saw figcaption")).join("") }
+
 // A browser that's killed can lose its last minute of saves, in every area but :unsent.
 pub fn crash_and_reopen(tab: BrowserTab) {
   for area in TabStorageArea.all {
@@ -66,6 +101,22 @@ pub fn skeleton_size(tab: BrowserTab) -> (F64, F64) {
   width = max(a.x + a.width, b.x + b.width) - min(a.x, b.x)
   height = max(a.y + a.height, b.y + b.height) - min(a.y, b.y)
   (width, height)
+}
+
+pub fn screen_of(width: Int, height: Int) -> BoundingBox {
+  BoundingBox { x: 0.0, y: 0.0, width: F64(width), height: F64(height) }
+}
+
+pub fn middle(box: BoundingBox) -> Point {
+  Point(box.x + box.width / 2.0, box.y + box.height / 2.0)
+}
+
+// The inner box may stick out by `slack` pixels, on the right or at the bottom.
+pub fn is_within(inner: BoundingBox, outer: BoundingBox, slack: F64 = 0.0) -> Bool {
+  outer.x <= inner.x
+    and inner.x + inner.width <= outer.x + outer.width + slack
+    and outer.y <= inner.y
+    and inner.y + inner.height <= outer.y + outer.height + slack
 }
 
 // A ray from inside a closed ring crosses it an odd number of times.

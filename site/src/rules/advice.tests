@@ -1,4 +1,4 @@
-import ../helpers { idea }
+import ../helpers { idea, long_tailed, long_tailed_runner, on_its_toes }
 
 fn offered(design: Design) -> List<Text> {
   match advise(mount(design)) {
@@ -36,21 +36,14 @@ test "Three horns needs two changes" {
 }
 
 test "a tail-heavy beast is helped too, and may get fewer than three sliders" {
-  expect offered(Design { tail_bones: 60, tail_bone_length: 30 })
+  expect offered(long_tailed)
     == ["Tail bones: 60 → 43", "Rib length: 150 → 80 cm", "Length of each tail bone: 30 → 21 cm"]
-  expect offered(Design { ..idea("Little runner"), tail_bones: 60, tail_bone_length: 30 })
+  expect offered(long_tailed_runner)
     == ["Tail bones: 60 → 16", "Length of each tail bone: 30 → 8 cm"]
 }
 
 test "the skull, ribs and legs go to multiples of 10 cm, wherever they start" {
-  design = Design {
-    ..idea("Little runner"),
-    skull_length: 110,
-    neck_bones: 20,
-    hind_leg_length: 221,
-  }
-
-  expect offered(design) == [
+  expect offered(on_its_toes) == [
     "Hind leg length: 221 → 230 cm",
     "Rib length: 42 → 50 cm",
     "Skull length: 110 → 100 cm",
@@ -113,7 +106,7 @@ test "the closest goes by its miss, then its share, the page's order and the low
   expect choose([neck, tail, ribs], swaps, 30) == :stuck
 }
 
-// A slow model, from the ticket's words. It has its own list of the sliders, its own shares and its
+// A slow model, from README.md's words. It has its own list of the sliders, its own shares and its
 // own way to break each tie.
 const sliders_by_drawer: List<Text> = [
   "Neck bones", "Length of each neck bone", "Tail bones", "Length of each tail bone",

@@ -1,4 +1,4 @@
-import ../helpers { idea }
+import ../helpers { idea, long_tailed }
 import ./design { Dial }
 import ./stance { mount }
 import ./words
@@ -30,7 +30,7 @@ test "Living tank tips forward, and its armor and its tip go by their names" {
 }
 
 test "a huge tail tips it backward, against all the other parts" {
-  see_saw = SeeSaw(mount(Design { tail_bones: 60, tail_bone_length: 30 }))
+  see_saw = SeeSaw(mount(long_tailed))
   expect see_saw.tilt == :backward
   expect see_saw.riders[4].description() == "Tail 3,934 kg, 4.4 m behind"
   expect see_saw.riders.map(it => it.side().name) == ["ahead", "ahead", "ahead", "ahead", "behind"]

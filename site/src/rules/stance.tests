@@ -1,3 +1,5 @@
+import ../helpers { long_tailed }
+
 const long_neck = Design { neck_bones: 14, neck_bone_length: 40 }
 
 test "a long neck brings a beast down on all fours, and a long tail lifts it again" {
@@ -64,7 +66,7 @@ test "a very long neck leaves the hind legs built for half the weight, with a po
 }
 
 test "a very long tail leaves the front legs built for a quarter of the weight" {
-  beast = mount(Design { tail_bones: 60, tail_bone_length: 30 })
+  beast = mount(long_tailed)
   expect beast.stance is :four_legs(fours) and fours.post is not none
   expect beast.front_legs.load == 0 and thigh_and_arm(beast) == (228, 114)
 }
@@ -75,7 +77,7 @@ test "a beast that would tip over its front feet gets a post under its neck" {
 }
 
 test "a beast that would tip backward gets a post under its tail" {
-  beast = mount(Design { tail_bones: 60, tail_bone_length: 30, tail_tip: :mace })
+  beast = mount(Design { ..long_tailed, tail_tip: :mace })
   expect beast.stance is :four_legs(fours)
     and fours.miss < 0
     and fours.post is some(x)

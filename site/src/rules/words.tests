@@ -1,4 +1,4 @@
-import ../helpers { idea, squatter }
+import ../helpers { idea, long_tailed, squatter }
 import ./design { Design }
 import ./stance { mount }
 
@@ -33,7 +33,7 @@ test "a bare beast is strange if it's neither little nor great, and long from a 
 test "the reason names the end that's too heavy" {
   nose_heavy = reason(mount(Design { neck_bones: 20, neck_bone_length: 60, tail_bones: 6 }))
   expect nose_heavy.contains("too far forward") and nose_heavy.contains("tip forward")
-  tail_heavy = reason(mount(Design { tail_bones: 60, tail_bone_length: 30, tail_tip: :mace }))
+  tail_heavy = reason(mount(Design { ..long_tailed, tail_tip: :mace }))
   expect tail_heavy.contains("too far back") and tail_heavy.contains("tip backward")
   expect reason(mount(Design { skull: :horned })).contains("so it rears up")
 }

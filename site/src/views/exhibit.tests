@@ -1,5 +1,7 @@
 import test_tabs { BoundingBox, BrowserTab, css, open_tab, wait }
-import ../helpers { idea, open_with, skeleton_size, squatter, stretch_the_neck }
+import ../helpers {
+  idea, long_tailed, middle, on_its_toes, open_with, skeleton_size, squatter, stretch_the_neck,
+}
 import ../rules/design { Design }
 
 with test_tabs
@@ -33,11 +35,12 @@ test "the bones that take the weight get thicker" {
   expect detail(tab, "Thigh bone") == "14.5 cm thick" and detail(tab, "Arm bone") == "16.5 cm thick"
 }
 
+fn plumb_line(tab: BrowserTab) -> F64 { middle(tab.bounding_box(css(".balance circle"))).x }
+
 test "on two legs, the plumb line falls on the hind feet as they're drawn" {
   tab = open_tab("/")
-  mark = tab.bounding_box(css(".balance circle"))
   feet = tab.bounding_box(css(".footprint"))
-  plumb = mark.x + mark.width / 2.0
+  plumb = plumb_line(tab)
   expect feet.x < plumb < feet.x + feet.width
   toes =
     tab.bounding_boxes(css(".exhibit .leg-hind path")).filter(it => it.y + it.height > feet.y - 5.0)
@@ -49,15 +52,10 @@ test "on four legs, the plumb line falls between the two footprints, as its labe
   expect detail(tab, "Balance point") == "over the hind feet"
   stretch_the_neck(tab)
   wait(1s)
-  mark = tab.bounding_box(css(".balance circle"))
   feet = tab.bounding_boxes(css(".footprint"))
-  expect feet[0].x + feet[0].width < mark.x + mark.width / 2.0 < feet[1].x
+  expect feet[0].x + feet[0].width < plumb_line(tab) < feet[1].x
   expect detail(tab, "Balance point") == "between the feet"
 }
-
-fn middle(box: BoundingBox) -> F64 { box.x + box.width / 2.0 }
-
-fn plumb_line(tab: BrowserTab) -> F64 { middle(tab.bounding_box(css(".balance circle"))) }
 
 test "a plumb line that falls on the front footprint is labeled so, and needs no post" {
   tab = open_with(Design { neck_bones: 20, neck_bone_length: 44 })
@@ -96,13 +94,6 @@ test "a point on the front toes needs no post, and one a millimeter beyond them 
 const needs_the_middle = "Two legs need it over the middle of the hind feet."
 
 const on_its_heels = Design { ..idea("Plate back"), back_bones: 13, tail_bones: 60 }
-
-const on_its_toes = Design {
-  ..idea("Little runner"),
-  skull_length: 110,
-  neck_bones: 20,
-  hind_leg_length: 221,
-}
 
 test "on four legs, a point on the back of the hind feet is labeled so, and explained" {
   tab = open_with(on_its_heels)
@@ -160,7 +151,7 @@ test "those long labels keep clear of their neighbors and the picture's edges, o
 }
 
 test "a beast whose point is behind its feet isn't told about their middle" {
-  tab = open_with(Design { tail_bones: 60, tail_bone_length: 30 })
+  tab = open_with(long_tailed)
   expect detail(tab, "Balance point") == "behind the feet" and tab.count(css(".post")) == 1
   expect tab.has_text(css(".reason"), "too far back") and not tab.has_text(css(".reason"), "middle")
 }
@@ -213,10 +204,10 @@ test "a plumb line that falls on a far foot is labeled as on those feet, and nee
 }
 
 test "a plumb line behind the feet is labeled so, and a post runs from the floor to the tail" {
-  tab = open_with(Design { tail_bones: 60, tail_bone_length: 30, tail_tip: :mace })
+  tab = open_with(Design { ..long_tailed, tail_tip: :mace })
   feet = tab.bounding_boxes(css(".footprint"))[0]
   post = tab.bounding_box(css(".post"))
-  expect middle(post) < plumb_line(tab) < feet.x
+  expect middle(post).x < plumb_line(tab) < feet.x
   expect detail(tab, "Balance point") == "behind the feet"
   expect (post.y + post.height).is_near(feet.y, 3.0)
   expect holds_up(tab, post, ".in-tail")
@@ -224,7 +215,7 @@ test "a plumb line behind the feet is labeled so, and a post runs from the floor
 
 fn holds_up(tab: BrowserTab, post: BoundingBox, region: Str) -> Bool {
   tab.bounding_boxes(css(".exhibit {region} > .vertebra")).any(bone => {
-    bone.x <= middle(post) <= bone.x + bone.width and bone.y <= post.y <= bone.y + bone.height
+    bone.x <= middle(post).x <= bone.x + bone.width and bone.y <= post.y <= bone.y + bone.height
   })
 }
 

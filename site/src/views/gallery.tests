@@ -1,5 +1,7 @@
 import test_tabs { BrowserTab, css, open_tab, wait }
-import ../helpers { choose, crash_and_reopen, idea, keep_as, names, open_with }
+import ../helpers {
+  choose, crash_and_reopen, drag_mouse, idea, is_within, keep_as, names, open_with, screen_of,
+}
 
 with test_tabs
 
@@ -213,10 +215,7 @@ test "undoing the opening of another beast doesn't offer to save the first one o
 
 test "a drag of many values is one step back to the start of the work" {
   tab = open_ada()
-  width = tab.bounding_box("Tail bones").width
-  tab.point_at("Tail bones", 0.5 * width, 15.0)
-  tab.pointer_down()
-  for x in [0.6, 0.7, 0.8] { tab.point_at("Tail bones", x * width, 15.0) }
+  drag_mouse(tab, "Tail bones", 0.5, [0.6, 0.7, 0.8])
   tab.pointer_up()
   expect save_buttons(tab) == [save_ada]
   for _ in 0..2 { tab.click("Undo") }
@@ -308,13 +307,9 @@ test "a removal's notice leaves the hall's buttons clear" {
 
 fn do_notices_fit(tab: BrowserTab, width: Int, height: Int) -> Bool {
   wait(500ms)
-  not tab.overflows_horizontally(css(".toast, .toast > *"))
-    and tab.bounding_boxes(css(".toast, .toast > *")).all(box => {
-      0.0 <= box.x
-        and box.x + box.width <= F64(width)
-        and 0.0 <= box.y
-        and box.y + box.height <= F64(height)
-    })
+  pieces = css(".toast, .toast > *")
+  not tab.overflows_horizontally(pieces)
+    and tab.bounding_boxes(pieces).all(box => is_within(box, screen_of(width, height)))
 }
 
 test "with the longest name, each notice fits the screen, and its button works" {

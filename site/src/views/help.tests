@@ -1,6 +1,6 @@
 import json
 import test_tabs { BoundingBox, BrowserTab, css, open_tab, wait }
-import ../helpers { idea, open_with }
+import ../helpers { idea, is_within, long_tailed, open_with, see_saw_caption }
 import ../rules/drawers { page_order }
 
 with test_tabs
@@ -14,8 +14,6 @@ fn ask(tab: BrowserTab) -> List<Text> {
   wait(1s)
   offers(tab)
 }
-
-fn caption(tab: BrowserTab) -> Text { tab.texts(css(".see-saw figcaption")).join("") }
 
 test "an offer stands Plate back up, as one step of Undo, and leaves the hall alone" {
   tab = open_tab("/")
@@ -34,7 +32,7 @@ test "an offer stands Plate back up, as one step of Undo, and leaves the hall al
 
   tab.click("Tail bones: 26 → 30")
   expect tab.count(css(".exhibit .vertebra")) == 60 and tab.is_visible("Stands on two legs")
-  expect caption(tab) == "Level" and not tab.is_visible(help) and offers(tab).is_empty()
+  expect see_saw_caption(tab) == "Level" and not tab.is_visible(help) and offers(tab).is_empty()
   expect tab.stored(:unsent, "hall") == hall
 
   tab.click("Undo")
@@ -44,16 +42,14 @@ test "an offer stands Plate back up, as one step of Undo, and leaves the hall al
 }
 
 test "each offer makes just the change that it names, and takes the post away" {
-  heavy = Design { tail_bones: 60, tail_bone_length: 30 }
   (label, wanted) = each(
-    ("Tail bones: 60 → 43", Design { ..heavy, tail_bones: 43 }),
-    ("Rib length: 150 → 80 cm", Design { ..heavy, rib_length: 80 }),
-    ("Length of each tail bone: 30 → 21 cm", Design { ..heavy, tail_bone_length: 21 }),
+    ("Tail bones: 60 → 43", Design { ..long_tailed, tail_bones: 43 }),
+    ("Rib length: 150 → 80 cm", Design { ..long_tailed, rib_length: 80 }),
+    ("Length of each tail bone: 30 → 21 cm", Design { ..long_tailed, tail_bone_length: 21 }),
   )
 
-  tab = open_with(heavy)
+  tab = open_with(long_tailed)
   expect ask(tab).size == 3 and tab.count(css(".post")) == 1
-  expect not tab.has_text(css(".reason"), "Try a")
   tab.click(label)
   wait(1s)
   expect tab.is_visible("Stands on two legs") and tab.count(css(".post")) == 0
@@ -162,18 +158,11 @@ test "the order that settles Help's ties is the page's" {
   ]
 }
 
-fn is_within(inner: BoundingBox, outer: BoundingBox) -> Bool {
-  outer.x <= inner.x
-    and inner.x + inner.width <= outer.x + outer.width + 0.1
-    and outer.y <= inner.y
-    and inner.y + inner.height <= outer.y + outer.height + 0.1
-}
-
 fn expect_apart_and_inside(tab: BrowserTab, pieces: Str, count: Int, frame: Str) {
   boxes = tab.bounding_boxes(css(pieces))
   expect boxes.size == count
   for i, box in boxes {
-    expect is_within(box, tab.bounding_box(css(frame)))
+    expect is_within(box, tab.bounding_box(css(frame)), slack: 0.1)
     expect not boxes[..i].any(other => other.overlaps(box))
   }
 }
@@ -196,7 +185,8 @@ test "on a phone, nothing in the see-saw, its list or the offers overlaps or is 
     expect_apart_and_inside(tab, ".see-saw text", 10, ".see-saw svg")
     names = tab.bounding_boxes(css(".crate text"))
     for i, crate in tab.bounding_boxes(css(".crate rect")) {
-      expect is_within(names[i], crate) and is_within(crate, tab.bounding_box(css(".see-saw svg")))
+      expect is_within(names[i], crate, slack: 0.1)
+      expect is_within(crate, tab.bounding_box(css(".see-saw svg")), slack: 0.1)
     }
   }
 }

@@ -1,5 +1,5 @@
 import test_tabs { css, open_tab, wait }
-import ../helpers { skeleton_size, stretch_the_neck }
+import ../helpers { skeleton_size, stretch_the_neck, stretch_the_tail }
 import ../rules/parts { Skull }
 
 with test_tabs
@@ -70,8 +70,7 @@ test "the plaque gives the real loads, and says that idle hind legs are built fo
 
 test "the plaque says that idle front legs are built for more" {
   tab = open_tab("/")
-  tab.type("Tail bones", "60")
-  tab.type("Length of each tail bone", "30")
+  stretch_the_tail(tab)
   expect tab.texts(css(".load, .least-share"))[1..]
     == ["Front legs carry nothing", "Its front legs are still built for a quarter of its weight."]
 }

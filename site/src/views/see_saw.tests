@@ -1,14 +1,13 @@
 import test_tabs { BrowserTab, css, open_tab }
-import ../helpers { idea, open_with, stretch_the_neck }
-import ../rules/design { Design }
+import ../helpers {
+  idea, long_tailed, open_with, see_saw_caption, stretch_the_neck, stretch_the_tail,
+}
 
 with test_tabs
 
-fn caption(tab: BrowserTab) -> Text { tab.texts(css(".see-saw figcaption")).join("") }
-
 test "the first beast's see-saw is level, and lists its parts" {
   tab = open_tab("/")
-  expect caption(tab) == "Level"
+  expect see_saw_caption(tab) == "Level"
   expect tab.texts(css(".see-saw li")) == [
     "Skull 506 kg, 3.9 m ahead",
     "Neck 299 kg, 2.6 m ahead",
@@ -20,15 +19,14 @@ test "the first beast's see-saw is level, and lists its parts" {
 
 test "the see-saw follows the sliders, the ideas and Undo" {
   tab = open_tab("/")
-  tab.type("Tail bones", "60")
-  tab.type("Length of each tail bone", "30")
-  expect caption(tab) == "Tips backward"
+  stretch_the_tail(tab)
+  expect see_saw_caption(tab) == "Tips backward"
   expect tab.texts(css(".see-saw .side-behind")).has("Tail 3,934 kg, 4.4 m behind")
   for step in ["Ideas", "Living tank"] { tab.click(step) }
-  expect caption(tab) == "Tips forward" and tab.count(css(".see-saw li")) == 7
+  expect see_saw_caption(tab) == "Tips forward" and tab.count(css(".see-saw li")) == 7
   expect tab.texts(css(".see-saw li.side-over")) == ["Studs 281 kg, over the pivot"]
   tab.click("Undo")
-  expect caption(tab) == "Tips backward" and tab.count(css(".see-saw li")) == 5
+  expect see_saw_caption(tab) == "Tips backward" and tab.count(css(".see-saw li")) == 5
 }
 
 // The pulls are the list's kilograms times its meters, which are rounded by up to 5 cm.
@@ -58,11 +56,11 @@ test "the plank is drawn as its caption says, and goes down at the end that the 
   (design, wanted, sign) = each(
     (idea("Big hunter"), "Level", 0.0),
     (idea("Living tank"), "Tips forward", 1.0),
-    (Design { tail_bones: 60, tail_bone_length: 30 }, "Tips backward", -1.0),
+    (long_tailed, "Tips backward", -1.0),
   )
 
   tab = open_with(design)
-  expect caption(tab) == wanted
+  expect see_saw_caption(tab) == wanted
 
   // Each peg's foot is on the plank.
   feet = tab.bounding_boxes(css(".peg")).sorted_by(it => it.x).map(it => it.y + it.height)

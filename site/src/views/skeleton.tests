@@ -1,6 +1,8 @@
 // These read the painted paths, and not the values that they were painted from.
 import test_tabs { BoundingBox, BrowserTab, css, open_tab, wait }
-import ../helpers { idea, is_inside, open_with, stretch_the_neck }
+import ../helpers {
+  idea, is_inside, is_within, long_tailed_runner, middle, open_with, stretch_the_neck,
+}
 import ../rules/design { Design }
 import ../rules/point { Point }
 
@@ -111,13 +113,6 @@ test "a squatting beast's leg doesn't hide the backbones that it lies along" {
     == bones.size
 }
 
-fn covers(outer: BoundingBox, inner: BoundingBox) -> Bool {
-  outer.x <= inner.x
-    and inner.x + inner.width <= outer.x + outer.width
-    and outer.y <= inner.y
-    and inner.y + inner.height <= outer.y + outer.height
-}
-
 // Counts the backbones that lie within a shape that's painted later. A label's line is too thin to
 // hide one.
 fn hidden_backbones(tab: BrowserTab) -> Int {
@@ -126,16 +121,17 @@ fn hidden_backbones(tab: BrowserTab) -> Int {
   if tab.count(on_top) == 0 { return 0 }
 
   shapes = tab.bounding_boxes(on_top)
-  tab.bounding_boxes(css(".exhibit .vertebra")).count(bone => shapes.any(it => covers(it, bone)))
+  tab.bounding_boxes(css(".exhibit .vertebra")).count(bone => shapes.any(it => is_within(bone, it)))
 }
 
 // It's whole, on its plumb line, and above the floor. No backbone touches it, over or under.
 fn expect_the_sign_in_plain_sight(tab: BrowserTab) {
   sign = tab.bounding_box(css(".balance circle"))
-  (x, y) = (sign.x + sign.width / 2.0, sign.y + sign.height / 2.0)
+  center = middle(sign)
   line = tab.bounding_box(css(".plumb-line"))
-  expect x.is_near(line.x + line.width / 2.0, 0.1) and line.y - 0.1 < y < line.y + line.height + 0.1
-  expect covers(tab.bounding_box(css(".exhibit")), sign)
+  expect center.x.is_near(middle(line).x, 0.1)
+  expect line.y - 0.1 < center.y < line.y + line.height + 0.1
+  expect is_within(sign, tab.bounding_box(css(".exhibit")))
   expect not tab.bounding_boxes(css(".exhibit .vertebra")).any(bone => bone.overlaps(sign))
 }
 
@@ -154,10 +150,8 @@ const balanced_on_its_spine = Design {
   front_leg_length: 333,
 }
 
-const with_tiny_bones = Design { ..idea("Little runner"), tail_bones: 60, tail_bone_length: 30 }
-
 test "neither the balance sign nor a label's dot hides small backbones" {
-  (design, count) = each((balanced_on_its_spine, 66), (with_tiny_bones, 80))
+  (design, count) = each((balanced_on_its_spine, 66), (long_tailed_runner, 80))
   tab = open_with(design)
   expect tab.count(css(".exhibit .vertebra")) == count and hidden_backbones(tab) == 0
   expect_the_sign_in_plain_sight(tab)

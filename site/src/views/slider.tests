@@ -1,5 +1,5 @@
 import test_tabs { BoundingBox, BrowserTab, css, open_blank_tab, wait }
-import ../helpers { choose, idea, keep_as, open_with }
+import ../helpers { choose, drag_mouse, idea, keep_as, middle, open_with }
 import ../rules/design { Dial }
 import ../rules/point { Point }
 
@@ -83,10 +83,7 @@ test "a tap, a mouse's drag and a key all work on one slider, each as one step o
   expect tab.value("Tail bones") == "6"
 
   wait(1s)
-  width = tab.bounding_box("Tail bones").width
-  tab.point_at("Tail bones", 0.02 * width, 15.0)
-  tab.pointer_down()
-  for x in [0.5, 1.0] { tab.point_at("Tail bones", x * width, 15.0) }
+  drag_mouse(tab, "Tail bones", 0.02, [0.5, 1.0])
   expect tab.texts(css(".slider b"))[2] == "60"
   tab.pointer_up()
   tab.press("left")
@@ -217,11 +214,6 @@ test "every slider takes a tap, a slow press and a sideways drag, each as one st
   }
 }
 
-fn middle(tab: BrowserTab, target: Str) -> Point {
-  box = tab.bounding_box(target)
-  Point(box.x + box.width / 2.0, box.y + box.height / 2.0)
-}
-
 // These two press a place on the screen, whatever is there.
 fn tap_at(tab: BrowserTab, place: Point) {
   tab.finger_down(css(".museum"), place.x, place.y - page_top(tab))
@@ -244,7 +236,7 @@ test "a double-tap on Open opens the beast as it is, and a later tap works" {
   keep_as(tab, "Ada")
   choose(tab, "Big hunter")
   scroll_to_foot(tab)
-  place = middle(tab, "Open Ada")
+  place = middle(tab.bounding_box("Open Ada"))
   tap_at(tab, place)
   wait(150ms)
   tap_at(tab, place)
@@ -271,7 +263,7 @@ fn open_hall_of_four() -> BrowserTab {
 
 test "a double-click on Open opens the beast as it is, and a later click works" {
   tab = open_hall_of_four()
-  place = middle(tab, "Open Ada")
+  place = middle(tab.bounding_box("Open Ada"))
   tab.double_click("Open Ada")
   expect plaque(tab) == ada and tab.value("Front leg length") == "120"
   wait(1s)
@@ -302,7 +294,7 @@ test "a double press on Open gives the hall's beast, whatever comes under the se
       tab.resize(1280, height)
       tab.press_in("Open Trumpeter", "enter")
       scroll_to_foot(tab)
-      place = middle(tab, "Open Ada")
+      place = middle(tab.bounding_box("Open Ada"))
       if tool == :finger {
         tap_at(tab, place)
         wait(250ms)
@@ -323,8 +315,8 @@ test "quick presses on a notice's × don't move the slider that it covered" {
   (tool, gap) = (each(Tool.all), each(150ms, 450ms))
   tab = open_phone()
   keep_as(tab, "Ada")
-  place = middle(tab, "Dismiss")
-  tab.scroll_by(css("html"), 0.0, (middle(tab, "Tail bones").y - place.y).round())
+  place = middle(tab.bounding_box("Dismiss"))
+  tab.scroll_by(css("html"), 0.0, (middle(tab.bounding_box("Tail bones")).y - place.y).round())
   expect is_on_a_control(tab, place)
   for _ in 0..3 {
     press_at(tab, tool, place)
@@ -338,7 +330,7 @@ test "quick presses all count if they're on one slider, or aimed at different on
   tool = each(Tool.all)
   tab = open_phone()
   reach(tab, :neck_bones)
-  (bones, length) = (middle(tab, "Neck bones"), middle(tab, neck_length))
+  (bones, length) = (middle(tab.bounding_box("Neck bones")), middle(tab.bounding_box(neck_length)))
   press_at(tab, tool, bones)
   expect tab.value("Neck bones") == "12"
   press_at(tab, tool, bones + Point(20.0, 0.0))
