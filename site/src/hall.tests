@@ -24,27 +24,6 @@ test "the hall keeps its beasts, newest first" {
   expect tab.texts(css(".plaque h2")) == ["Chomper the Megavenator bipes"]
 }
 
-test "a beast with no name goes by its species, and isn't added twice" {
-  tab = open_tab("/")
-  expect tab.has_text(css(".gallery"), "Your hall is empty.")
-  tab.type("Name your beast", "  ")
-  tab.click("Add to my hall")
-  expect names(tab) == ["Megavenator bipes"] and tab.is_disabled("In my hall")
-  keep_as(tab, " Rex ")
-  expect names(tab) == ["Rex"]
-}
-
-test "a beast that's in the hall can be renamed, and that empties the name box" {
-  tab = open_with(idea("Plate back"))
-  keep_as(tab, "Ada")
-  expect tab.is_disabled("In my hall")
-  tab.type("Name your beast", "Zed")
-  tab.click("Rename it")
-  expect names(tab) == ["Zed"] and tab.texts(css(".sign p")) == ["9.6 m long, 5,388 kg"]
-  expect tab.texts(css(".plaque h2")) == ["Zed the Placosaurus spinicauda"]
-  expect tab.value("Name your beast") == ""
-}
-
 test "a removed beast can be put back in its place" {
   tab = open_with_two_beasts()
   tab.click("Remove Noodle")

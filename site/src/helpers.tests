@@ -62,6 +62,29 @@ pub fn keep_as(tab: BrowserTab, name: Str) {
 
 pub fn names(tab: BrowserTab) -> List<Text> { tab.texts(css(".gallery h3")) }
 
+// Each beast in the hall, with its length and weight.
+pub fn signs(tab: BrowserTab) -> List<Text> {
+  sizes = tab.texts(css(".sign p"))
+  var found = List<Text>()
+  for i, name in names(tab) { found.push("{name}: {sizes[i]}") }
+  found
+}
+
+pub const tru = "Tru: 9.4 m long, 4,612 kg"
+pub const old_ada = "Ada: 9.6 m long, 5,388 kg"
+
+// Leaves two beasts in the hall, and the child working on Ada.
+pub fn open_ada() -> BrowserTab {
+  tab = open_with(idea("Plate back"))
+  keep_as(tab, "Ada")
+  choose(tab, "Trumpeter")
+  keep_as(tab, "Tru")
+  choose(tab, "Big hunter")
+  tab.click("Open Ada")
+  expect signs(tab) == [tru, old_ada]
+  tab
+}
+
 // This is enough to tip the first beast onto four legs.
 pub fn stretch_the_neck(tab: BrowserTab) {
   tab.type("Neck bones", "14")
