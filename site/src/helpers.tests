@@ -1,5 +1,5 @@
 import json
-import test_tabs { BoundingBox, BrowserTab, TabStorageArea, css, open_blank_tab }
+import test_tabs { BoundingBox, BrowserTab, TabStorageArea, css, open_blank_tab, open_tab }
 import ./rules/design { Design }
 import ./rules/examples
 import ./rules/point { Point }
@@ -68,6 +68,16 @@ pub fn signs(tab: BrowserTab) -> List<Text> {
   var found = List<Text>()
   for i, name in names(tab) { found.push("{name}: {sizes[i]}") }
   found
+}
+
+pub fn put_back_buttons(tab: BrowserTab) -> List<Text> { tab.texts(css(".away button")) }
+
+pub fn open_with_two_beasts() -> BrowserTab {
+  tab = open_tab("/")
+  keep_as(tab, "Chomper")
+  stretch_the_neck(tab)
+  keep_as(tab, "Noodle")
+  tab
 }
 
 pub const tru = "Tru: 9.4 m long, 4,612 kg"
