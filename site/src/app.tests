@@ -1,8 +1,24 @@
-import test_tabs { BoundingBox, css, open_tab }
+import test_tabs { BoundingBox, css, open_tab, wait }
 import ./drawing/casts
-import ./helpers { crash_and_reopen, idea, is_within, open_with, screen_of, see_saw_caption }
+import ./helpers { crash_and_reopen, idea, is_within, open_with, screen_of, see_saw_caption, signs }
 
 with test_tabs
+
+test "the example in README.md runs as shown" {
+  tab = open_tab("/")
+  for step in ["Ideas", "Plate back"] { tab.click(step) }
+  expect tab.is_visible("Stands on four legs") and see_saw_caption(tab) == "Tips forward"
+  expect tab.has_text(css(".reason"), "is 8 cm too far forward")
+  tab.click("Help it stand on two legs")
+  wait(1s)
+  expect tab.texts(css(".offer"))[0] == "Tail bones: 26 → 30"
+  tab.click("Tail bones: 26 → 30")
+  expect tab.is_visible("Stands on two legs") and see_saw_caption(tab) == "Level"
+  expect tab.has_text(css(".reason"), "so it rears up")
+  tab.type("Name your beast", "Ada")
+  tab.click("Add to my hall")
+  expect signs(tab) == ["Ada: 9.3 m long, 5,553 kg"]
+}
 
 test "the first screen has a skeleton and a visitor" {
   tab = open_tab("/")

@@ -51,7 +51,7 @@ test "a saved beast keeps its name and its place, in other tabs and after a relo
   tab.click(save_ada)
   expect tab.is_visible("Saved the changes to Ada.") and signs(tab) == [tru, new_ada]
   expect tab.texts(css(".plaque h2")) == ["Ada the Placosaurus spinicauda"]
-  expect save_buttons(tab) == []
+  expect save_buttons(tab) == [] and tab.value("Name your beast") == "Zed"
   wait(1s)
   expect signs(second) == [tru, new_ada]
   crash_and_reopen(tab)

@@ -72,6 +72,13 @@ test "pointing at a pair of ribs names its backbone" {
   expect tab.is_visible("Backbone 11 of 60 is in the back, with rib pair 2.")
 }
 
+test "the zoom buttons are hidden on a phone" {
+  tab = open_tab("/")
+  expect tab.is_visible("Zoom in")
+  tab.resize(390, 800)
+  expect not tab.is_visible("Zoom in")
+}
+
 // Where each part of the picture is, from the corner of its frame.
 fn layout(tab: BrowserTab) -> List<List<F64>> {
   wait(1s)
