@@ -233,10 +233,15 @@ fn try_swaps(beast: Mount) -> List<Trial> {
   swaps = Skull.all.map(skull => Change.skull(skull))
     + Armor.all.map(armor => Change.armor(armor))
     + TailTip.all.map(tail_tip => Change.tail_tip(tail_tip))
-  swaps.map(change => {
-    changed = mount(change.applied_to(beast.design))
-    Trial { change, miss: miss_of(changed), size: (changed.grams - beast.grams).abs() }
-  })
+  swaps.map(swap => try_swap(beast, swap))
+}
+
+fn try_swap(beast: Mount, swap: Change) -> Trial {
+  claim result.change == swap and result.miss == miss_after(beast.design, swap)
+  claim (result.miss == 0) == (mount(swap.applied_to(beast.design)).stance is :two_legs)
+
+  changed = mount(swap.applied_to(beast.design))
+  Trial { change: swap, miss: miss_of(changed), size: (changed.grams - beast.grams).abs() }
 }
 
 fn miss_of(beast: Mount) -> Int {
